@@ -1,0 +1,58 @@
+// The balance of one row or column. Its spaces stand at positions 1, 2, 3 and so on, and its mark
+// is a position too.
+import ./fraction { Fraction }
+
+pub const heaviest = 10
+
+// No two wheels of a load weigh the same, so a weight in kilograms also names a wheel.
+pub type Weight = Int where 1 <= it <= heaviest
+pub type Space = open | crossed | wheel(Weight)
+
+pub fn Space.weight(self) -> Int {
+  if self is :wheel(weight) { weight } else { 0 }
+}
+
+pub fn total_weight(spaces: [Space]) -> Int { spaces.sum(space => space.weight()) }
+
+// The sum of each weight times its position.
+pub spec fn exact_moment(spaces: [Space]) -> Int {
+  last = spaces.last() else return 0
+  exact_moment(spaces[..spaces.size - 1]) + last.weight() * spaces.size
+}
+
+// The center of mass, which is the moment over the weight, equals the mark. An empty line has none.
+pub spec fn balances(spaces: [Space], mark: Fraction) -> Bool {
+  weight = spaces.sum(space => space.weight())
+  weight > 0 and exact_moment(spaces) * mark.denominator == weight * mark.numerator
+}
+
+fn moment(spaces: [Space]) -> Int {
+  claim result == exact_moment(spaces)
+
+  var sum = 0
+  for index, space in spaces { sum += space.weight() * (index + 1) }
+  sum
+}
+
+// How hard the line turns about the mark, in parts of the mark's denominator. It's negative if the
+// end at position 1 goes down.
+pub fn torque(spaces: [Space], mark: Fraction) -> Int {
+  moment(spaces) * mark.denominator - total_weight(spaces) * mark.numerator
+}
+
+pub fn is_balanced(spaces: [Space], mark: Fraction) -> Bool {
+  claim result == balances(spaces, mark)
+
+  total_weight(spaces) > 0 and torque(spaces, mark) == 0
+}
+
+// Where the line balances, in lowest terms.
+pub fn balance_point(spaces: [Space]) -> Fraction? {
+  claim (result is none) == (total_weight(spaces) == 0)
+  claim if result is some(point) { balances(spaces, point) }
+
+  weight = total_weight(spaces)
+  if weight == 0 { return none }
+  divisor = moment(spaces).gcd(weight)
+  Fraction { numerator: moment(spaces) / divisor, denominator: weight / divisor }
+}
