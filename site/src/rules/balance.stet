@@ -56,3 +56,12 @@ pub fn balance_point(spaces: [Space]) -> Fraction? {
   divisor = moment(spaces).gcd(weight)
   Fraction { numerator: moment(spaces) / divisor, denominator: weight / divisor }
 }
+
+// A cross weighs the same as an open space.
+pub proof fn only_weights_matter(a: [Space], b: [Space]) {
+  require a.size == b.size and every i in 0..a.size { a[i].weight() == b[i].weight() }
+  claim exact_moment(a) == exact_moment(b)
+  claim a.sum(space => space.weight()) == b.sum(space => space.weight())
+
+  if a.size > 0 { only_weights_matter(a[..a.size - 1], b[..b.size - 1]) }
+}

@@ -1,0 +1,86 @@
+// The loading plan: the size of the rack, its wheels, and a mark for each row and column.
+import ./balance { Space, Weight, balance_point }
+import ./fraction { Fraction }
+
+pub type Side = Int where 3 <= it <= 6
+
+pub table Axis | label: Str | near_end: Str | far_end: Str {
+  row          | "Row"      | "left"        | "right"
+  column       | "Column"   | "top"         | "bottom"
+}
+
+pub data Line { axis: Axis, index: Size }
+
+pub fn Line.name(self) -> Text { "{@axis.name} {@index + 1}" }
+pub fn Line.title(self) -> Text { "{@axis.label} {@index + 1}" }
+
+// A *spot* is the index of a space in the rack, counting along each row in turn.
+pub data Plan {
+  side: Side,
+  wheels: List<Weight>,
+  row_marks: List<Fraction>,
+  column_marks: List<Fraction>,
+}
+  where row_marks.size == side
+    and column_marks.size == side
+    and every weight in wheels { wheels.count(other => other == weight) == 1 }
+
+// The plan that this load meets. There's none unless the load is square, has no weight twice, and
+// has a wheel in every line.
+pub fn Plan.for_load(load: [Space]) -> Plan? {
+  side = try Side.of(load.size.isqrt())
+  if side * side != load.size { return none }
+  wheels = weights_in(load).sorted()
+  if wheels.any(weight => wheels.count(other => other == weight) != 1) { return none }
+
+  var row_marks = List<Fraction>(), column_marks = List<Fraction>()
+  for index in 0..side {
+    row_marks.push(try balance_point(Line { axis: :row, index }.spaces_in(load, side)))
+    column_marks.push(try balance_point(Line { axis: :column, index }.spaces_in(load, side)))
+  }
+
+  Plan { side, wheels, row_marks, column_marks }
+}
+
+fn weights_in(load: [Space]) -> List<Weight> { load.filter_map(space => Weight.of(space.weight())) }
+
+// The spot that's `step` spaces along this line.
+pub fn Line.spot(self, step: Int, side: Side) -> Int {
+  match @axis {
+    :row => @index * side + step
+    :column => step * side + @index
+  }
+}
+
+pub fn Line.spaces_in(self, load: [Space], side: Side) -> List<Space> {
+  require @index < side and load.size == side * side
+  claim result.size == side and every step in 0..side { result[step] == load[@spot(step, side)] }
+
+  List.filled_by(side, step => load[@spot(step, side)])
+}
+
+pub fn Plan.mark(self, line: Line) -> Fraction {
+  match line.axis {
+    :row => @row_marks[line.index]
+    :column => @column_marks[line.index]
+  }
+}
+
+pub fn Plan.lines_of(self, axis: Axis) -> List<Line> {
+  List.filled_by(@side, index => Line { axis, index })
+}
+
+pub fn Plan.lines(self) -> List<Line> {
+  claim every line: Line { result.has(line) == (line.index < @side) }
+
+  @lines_of(:row) + @lines_of(:column)
+}
+
+pub fn Plan.line_through(self, spot: Size, axis: Axis) -> Line {
+  Line { axis, index: if axis == :row { spot / @side } else { spot % @side } }
+}
+
+// Such as "row 2, column 3".
+pub fn Plan.spot_name(self, spot: Size) -> Text {
+  "{@line_through(spot, :row).name()}, {@line_through(spot, :column).name()}"
+}

@@ -1,0 +1,107 @@
+// A rack as the player has loaded it so far.
+import ./balance { Space, Weight, balances, is_balanced, only_weights_matter }
+import ./plan { Line, Plan }
+import ./verdict { Verdict, is_placement, judge }
+
+pub type Rack { pub readonly plan: Plan, pub readonly spaces: List<Space> }
+  claim @spaces.size == @plan.side * @plan.side
+  // The rack holds only listed wheels, and none of them twice.
+  claim every spot, space in @spaces {
+    if space is :wheel(weight) {
+      @plan.wheels.has(weight)
+        and every other in 0..@spaces.size { other == spot or @spaces[other] != space }
+    }
+  }
+
+pub fn Rack.new(plan: Plan) -> Rack {
+  Rack { plan, spaces: List.filled(plan.side * plan.side, Space.open) }
+}
+
+// Sets one space, and ignores a wheel that isn't listed. A wheel that's already in the rack moves,
+// and trades places with any wheel that's in its way.
+pub fn Rack.put(edit self, spot: Size, space: Space) {
+  require spot < @spaces.size
+  claim @plan == old @plan
+  claim if @accepts(space) { @spaces[spot] == space } else { @spaces == old @spaces }
+  claim every other, was in old @spaces {
+    other == spot or @spaces[other] == was or (was == space and was is :wheel(_))
+  }
+
+  if not @accepts(space) { return }
+  if space is :wheel(_) and @spaces.find(space) is some(origin) {
+    @spaces[origin] = if @spaces[spot] is :wheel(_) { @spaces[spot] } else { :open }
+  }
+
+  @spaces[spot] = space
+}
+
+fn Rack.accepts(self, space: Space) -> Bool {
+  if space is :wheel(weight) { @plan.wheels.has(weight) } else { true }
+}
+
+// A rack with as much of `load` as the plan allows.
+pub fn Rack.loaded(plan: Plan, load: [Space]) -> Rack {
+  var rack = Rack(plan)
+  if load.size != rack.spaces.size { return rack }
+  for spot, space in load { rack.put(spot, space) }
+  rack
+}
+
+// The wheels that are still on the dock.
+pub fn Rack.spare(self) -> List<Weight> {
+  claim every weight: Weight {
+    result.has(weight) == (@plan.wheels.has(weight) and not @spaces.has(:wheel(weight)))
+  }
+
+  @plan.wheels.filter(weight => not @spaces.has(:wheel(weight)))
+}
+
+pub fn Rack.along(self, line: Line) -> List<Space> { line.spaces_in(@spaces, @plan.side) }
+
+pub fn Rack.verdict(self, line: Line) -> Verdict {
+  require line.index < @plan.side
+  claim (result == :impossible) == every filled: List<Space> {
+    not (is_placement(filled, @along(line), @spare()) and balances(filled, @plan.mark(line)))
+  }
+
+  judge(@along(line), @plan.mark(line), @spare())
+}
+
+// The empty spaces don't have to be crossed out.
+pub fn Rack.is_solved(self) -> Bool {
+  claim result
+    == ((every weight in @plan.wheels { @spaces.has(:wheel(weight)) }) and every line: Line {
+      if line.index < @plan.side { balances(@along(line), @plan.mark(line)) }
+    })
+
+  @plan.wheels.all(weight => @spaces.has(:wheel(weight)))
+    and @plan.lines().all(line => is_balanced(@along(line), @plan.mark(line)))
+}
+
+// A player whose wheels are all where a solution has them is never told that a line is impossible,
+// whatever they've crossed out.
+pub proof fn the_way_to_a_solution_is_never_impossible(rack: Rack, solution: Rack, line: Line) {
+  require solution.plan == rack.plan and solution.is_solved() and line.index < rack.plan.side
+  require every spot, space in rack.spaces {
+    if space is :wheel(_) { solution.spaces[spot] == space }
+  }
+
+  claim rack.verdict(line) != :impossible
+
+  // The solution's own line is a placement that balances.
+  side = rack.plan.side
+  prove every step in 0..side { 0 <= line.spot(step, side) < side * side }
+  prove every a in 0..side {
+    every b in 0..side { a == b or line.spot(a, side) != line.spot(b, side) }
+  }
+
+  filled = solution.along(line)
+  spaces = rack.along(line)
+  spare = rack.spare()
+  placed = range_list(0, side)
+    .map(step => if filled[step] is :wheel(_) { filled[step] } else { spaces[step] })
+  prove every step in 0..side { placed[step].weight() == filled[step].weight() }
+  only_weights_matter(placed, filled)
+  prove balances(placed, rack.plan.mark(line))
+  prove is_placement(placed, spaces, spare)
+}
