@@ -1,11 +1,6 @@
 import ./fraction { Fraction }
 import ./notation { spaces }
-
-const answer = "1 . 2 / . 3 . / . 4 5"
-
-fn sample(load: Str) -> Rack {
-  Rack.loaded(Plan.for_load(spaces(answer)) else panic("the sample has a plan"), spaces(load))
-}
+import ./samples { answer, sample }
 
 test "a plan has the load's wheels and balance points" {
   plan = sample(answer).plan
