@@ -84,3 +84,5 @@ pub fn Plan.line_through(self, spot: Size, axis: Axis) -> Line {
 pub fn Plan.spot_name(self, spot: Size) -> Text {
   "{@line_through(spot, :row).name()}, {@line_through(spot, :column).name()}"
 }
+
+pub fn Plan.whole_load(self) -> Int { @wheels.sum(weight => Int(weight)) }

@@ -8,7 +8,7 @@ import ./rack { Rack }
 // What this line can weigh once it's finished, given that it shares the whole load with the lines
 // that run beside it.
 pub fn possible_totals(rack: Rack, line: Line) -> List<Int> {
-  whole_load = rack.plan.wheels.sum(weight => Int(weight))
+  whole_load = rack.plan.whole_load()
   var taken_by_others = Set.of([0])
   for other in rack.plan.lines_of(line.axis) {
     if other == line { continue }
