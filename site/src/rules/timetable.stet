@@ -1,0 +1,74 @@
+// The puzzles. Each is written as its solution, from which its plan is worked out.
+import ./balance { Space }
+import ./notation
+import ./plan { Plan }
+
+pub data Run { title: Text, tip: Text, answer: List<Space>, plan: Plan }
+
+fn scheduled(title: Str, load: Str, tip: Str) -> Run {
+  answer = notation.spaces(load)
+  Run { title, tip, plan: Plan.for_load(answer) else panic("this load has no plan"), answer }
+}
+
+pub const runs: List<Run> = [
+  scheduled(
+    "First Milk",
+    "2 1 . / . 3 . / . . 4",
+    "A wheel pulls by its weight times its distance from the mark. Twice as far out, it needs only half the weight.",
+  ),
+  scheduled(
+    "Morning Curd",
+    "1 . 2 / . 3 . / . 4 5",
+    "A mark at the very end of a line means a lone wheel, right on it. Cross out the rest of that line.",
+  ),
+  scheduled(
+    "Cowbell Local",
+    "1 6 . / 3 . 5 / 4 2 .",
+    "Look at the denominators. A line whose mark is in sevenths weighs 7 kg, or a multiple of that.",
+  ),
+  scheduled(
+    "Larch Wood",
+    ". . . 6 / 4 . 1 . / . 3 . . / 2 5 . .",
+    "A mark that falls between two spaces needs a wheel on each side of it, though not always next to it.",
+  ),
+  scheduled(
+    "Chapel Halt",
+    ". 5 3 . / . 7 6 . / . . 4 . / 1 . . 2",
+    "The rows share the whole load, and so do the columns. Add up their denominators, and see how little is left over.",
+  ),
+  scheduled(
+    "Marmot Express",
+    ". 2 . . / . 7 4 . / 3 . 6 . / 1 . . 5",
+    "Start with the largest denominator. Its line often has the fewest ways to balance.",
+  ),
+  scheduled(
+    "Market Day",
+    "6 . 5 . / 4 . 1 3 / . . 2 8 / . 7 . .",
+    "A mark on a whole number may be a lone wheel, or several that cancel out.",
+  ),
+  scheduled(
+    "Hay Meadow",
+    ". . . 3 . / 7 2 . . . / . . 4 . . / . 5 . . 8 / . . 1 . 6",
+    "If every way to balance a line leaves the same space empty, cross it out, and look at the line that meets it there.",
+  ),
+  scheduled(
+    "Waterfall Span",
+    "9 8 . . . / 1 . . 7 . / 2 . 6 . . / . . . . 3 / 5 . 4 . .",
+    "The heaviest wheels fit in the fewest lines. Ask which lines could weigh enough to take them.",
+  ),
+  scheduled(
+    "Föhn Wind",
+    ". . . 5 3 / . . 7 . 8 / . 9 . 4 . / . 6 10 . . / 2 . 1 . .",
+    "Doubling every weight leaves a balance point where it was, so a small denominator can hide a heavy line.",
+  ),
+  scheduled(
+    "Harvest Fair",
+    ". . . . 10 . / 5 . . . . 2 / 3 . . . . . / . 7 . 6 . . / . . 8 . 4 . / . . 1 . . 9",
+    "In a big rack, most of the spaces stay empty. The crosses do half of the work.",
+  ),
+  scheduled(
+    "Last Tram Down",
+    ". . . 6 4 . / . . 8 5 . . / 7 . . . 10 . / . 2 9 . . . / 3 . . . . . / . . . . . 1",
+    "When a line has a few ways left, try each, and see whether it takes a wheel that another line needs.",
+  ),
+]
