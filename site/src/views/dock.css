@@ -1,0 +1,43 @@
+.dock { width: min(100%, max(var(--rack-size) + 12rem, 36rem)); }
+
+.wheels {
+  display: flex;
+  justify-content: center;
+  align-items: end;
+  margin-bottom: -0.4rem;
+}
+
+.place {
+  flex: 0 1 5rem;
+  min-width: 0;
+  padding: 0;
+  background: none;
+  cursor: grab;
+  transition: translate 0.15s, opacity 0.2s;
+}
+
+.place[aria-pressed="true"] {
+  translate: 0 -0.7rem;
+  filter: drop-shadow(0 0 2px #fff) drop-shadow(0 0 6px #fff);
+}
+
+.is-loaded { opacity: 0.35; filter: grayscale(1); cursor: pointer; }
+
+.prompt {
+  margin: 0;
+  padding: 0.4rem 0.5rem 0.5rem;
+  border-top: 0.6rem solid #d09c5f;
+  border-radius: 0.4rem;
+  background: #6d4526;
+  box-shadow: 0 0.4rem 1rem #12283a44;
+  color: var(--cream);
+  font-size: 0.9rem;
+  text-align: center;
+}
+
+@media (width < 34rem) {
+  .wheels { flex-wrap: wrap; }
+  .place { flex-basis: 3.2rem; }
+  .wheels:has(> :nth-child(8)) { max-width: 17rem; margin-inline: auto; }
+  .prompt { font-size: 0.8rem; }
+}
