@@ -5,6 +5,7 @@
 :root {
   --font-heading: "Iowan Old Style", "Palatino Linotype", Palatino, Georgia, serif;
   --radius: 0.7rem;
+  --swing: cubic-bezier(0.3, 1.7, 0.5, 1);
 
   /* The tram and its load are the same by day and by night. */
   --tram-red: #c23b2e;

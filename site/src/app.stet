@@ -1,10 +1,10 @@
 import ./views/dock { Dock }
-import ./views/shelves { Shelves }
+import ./views/tram { Tram }
 
 view Page() {
   <main>
     <h1>"Cheese on the Valley Tram"</h1>
-    <Shelves/>
+    <Tram/>
     <Dock/>
   </main>
 }

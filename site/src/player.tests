@@ -29,3 +29,32 @@ pub fn rack_of(tab: BrowserTab) -> Text {
 
   symbols.chunks(count.isqrt()).map(row => row.join(" ")).join(" / ")
 }
+
+// The first letter of each tag's verdict, except for "!" if it's blocked: the rows, a space, and
+// then the columns.
+pub fn verdicts_of(tab: BrowserTab) -> Text {
+  side = tab.count(css(".row-tags .tag"))
+  ["row", "column"]
+    .map(
+      axis => List
+        .filled_by(side, index => {
+          label = tab.attribute(css("#tag-{axis}-{index + 1}"), "aria-label") else ""
+          verdict = label.cut_last(' ').1 else ""
+          if verdict == "blocked" { "!" } else { "{verdict.first_bytes(1)}" }
+        })
+        .join("")
+    )
+    .join(" ")
+}
+
+// How many degrees clockwise an element is turned.
+pub fn turn_of(tab: BrowserTab, selector: Str) -> F64 {
+  style = tab.attribute(css(selector), "style") else ""
+  degrees = (style.cut_text("rotate:").1 else "").cut_text("deg").0
+  degrees.trim().to_float() else panic("it isn't turned")
+}
+
+// The texts of these elements, with each stacked fraction closed up.
+pub fn figures(tab: BrowserTab, selector: Str) -> List<Text> {
+  tab.texts(css(selector)).map(text => text.replace(" / ", "/"))
+}

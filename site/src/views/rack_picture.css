@@ -8,3 +8,16 @@
   stroke-width: 1.5;
   stroke-linejoin: round;
 }
+
+.band { fill: #fffefa; }
+
+.tipped {
+  transition: rotate 0.7s var(--swing);
+  animation: tip 0.7s var(--swing);
+}
+
+.tipped .shelf, .tipped .upright { fill: color-mix(in srgb, var(--mark) 65%, #fff); }
+
+@keyframes tip {
+  from { rotate: 0deg; }
+}

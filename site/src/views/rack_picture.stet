@@ -1,5 +1,6 @@
 // The rack in SVG, where each space is a square of 100.
 import ../rules/fraction { Fraction }
+import ../rules/leverage
 import ../rules/plan { Line }
 import ../rules/rack { Rack }
 import ./cheese { Piece }
@@ -11,13 +12,50 @@ const upright_inset = 6
 
 data Point { x: F64, y: F64 }
 
-pub view RackPicture(rack: Rack) {
+// The `tipped` line is drawn over the rest, turned about its mark.
+pub view RackPicture(rack: Rack, tipped: Line? = none) {
   side = rack.plan.side
 
   <rect class="back" width={side * 100} height={side * 100} rx="8"/>
-  for line in rack.plan.lines().reversed() key line { <Beam line={line} side={side}/> }
-  for spot, space in rack.spaces key spot { <Shelved spot={spot} side={side} space={space}/> }
+  if tipped is some(line) { <Band line={line} side={side}/> }
+  for line in rack.plan.lines().reversed() key line {
+    if tipped != line { <Beam line={line} side={side}/> }
+  }
+  for spot, space in rack.spaces key spot {
+    if tipped is some(line) and rack.plan.line_through(spot, line.axis) == line { continue }
+    <Shelved spot={spot} side={side} space={space}/>
+  }
+  if tipped is some(line) {
+    <TippedLine key={line.name()} rack={rack} line={line}/>
+  }
   for line in rack.plan.lines() key line { <Mark line={line} mark={rack.plan.mark(line)}/> }
+}
+
+view TippedLine(rack: Rack, line: Line) {
+  side = rack.plan.side
+  mark = rack.plan.mark(line)
+  center = pivot(line, mark)
+
+  // A long line turns less, so that its ends stay within their own spaces.
+  degrees = leverage.tilt(rack.along(line), mark) * 16.0 / F64(side)
+
+  <g
+    class="tipped axis-{line.axis.name}"
+    style.transform-origin="{center.x}px {center.y}px"
+    style.rotate="{degrees}deg"
+  >
+    <Beam line={line} side={side}/>
+    for step, space in rack.along(line) key step {
+      <Shelved spot={line.spot(step, side)} side={side} space={space}/>
+    }
+  </g>
+}
+
+view Band(line: Line, side: Int) {
+  match line.axis {
+    :row => <rect class="band" y={line.index * 100} width={side * 100} height="100" rx="8"/>
+    :column => <rect class="band" x={line.index * 100} width="100" height={side * 100} rx="8"/>
+  }
 }
 
 view Beam(line: Line, side: Int) {

@@ -13,7 +13,7 @@ pub view Shelves() {
     style.--side={game.plan.side}
   >
     <svg viewBox="0 0 {game.plan.side * 100} {game.plan.side * 100}" aria-hidden="true">
-      <RackPicture rack={game.rack}/>
+      <RackPicture rack={game.rack} tipped={game.selected}/>
     </svg>
     for spot, space in game.rack.spaces key spot { <SpaceButton spot={spot} space={space}/> }
   </div>

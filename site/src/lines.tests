@@ -1,0 +1,45 @@
+// What the page says of each row and column.
+import test_tabs { css, open_tab }
+import ./player { figures, load, place, space, turn_of, verdicts_of }
+
+with test_tabs
+
+test "the tags give the marks, and the plate gives the load" {
+  tab = open_tab("/")
+  expect figures(tab, ".row-tags .tag") == ["1 1/3", "2", "3"]
+  expect figures(tab, ".column-tags .tag") == ["1", "1 3/4", "3"]
+  expect tab.is_visible("4 wheels · 10 kg")
+}
+
+test "a line turns impossible when the wheel that it needs goes elsewhere" {
+  tab = open_tab("/")
+  expect verdicts_of(tab) == "ppp ppp"
+  place(tab, 1, 1)
+  expect verdicts_of(tab) == "ppp ppp"
+
+  // Row 1 needed the 2 beside its 1.
+  place(tab, 2, 8)
+  expect verdicts_of(tab) == "ipb ppb"
+  tab.click("Take back the 2 kg wheel")
+  tab.click(space(0))
+  expect verdicts_of(tab) == "!pp !pp"
+}
+
+test "the selected line tips toward its heavy end, and levels at its mark" {
+  tab = open_tab("/")
+  place(tab, 1, 1)
+  expect turn_of(tab, ".tipped") > 1.0
+  place(tab, 2, 0)
+  expect turn_of(tab, ".tipped") == 0.0
+  tab.click(css("#tag-column-2"))
+  expect tab.texts(css(".tipped .cheese")) == ["1"] and turn_of(tab, ".tipped") < -1.0
+}
+
+test "the selection follows the moves, and keeps to columns once one is picked" {
+  tab = open_tab("/")
+  load(tab, ". . . / . . 4")
+  expect tab.attribute(css(`.tag[aria-pressed="true"]`), "id") == "tag-row-2"
+  tab.click(css("#tag-column-2"))
+  place(tab, 2, 6)
+  expect tab.attribute(css(`.tag[aria-pressed="true"]`), "id") == "tag-column-1"
+}
