@@ -20,7 +20,12 @@
   --level: #2c7a43;
 
   /* The rack takes what the header, the tram and the dock leave of the window. */
-  --rack-size: min(clamp(17rem, 100dvh - 25rem, 36rem), 100vw - 7.5rem);
+  --rack-size: min(clamp(17rem, 100dvh - 25rem, 36rem), 100vw - var(--beside-rack));
+  --beside-rack: 6.5rem;
+}
+
+@media (width >= 62rem) {
+  :root { --beside-rack: 40rem; }
 }
 
 body {
@@ -35,6 +40,11 @@ body {
   border-radius: 1rem;
   background: light-dark(#fffcf3, #26242b);
   box-shadow: 0 0.5rem 1.75rem #12283a33;
+}
+
+/* A line starts level when it's selected, and then tips. */
+@keyframes tip {
+  from { rotate: 0deg; }
 }
 
 @media (prefers-reduced-motion: reduce) {

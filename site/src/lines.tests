@@ -43,3 +43,32 @@ test "the selection follows the moves, and keeps to columns once one is picked" 
   place(tab, 2, 6)
   expect tab.attribute(css(`.tag[aria-pressed="true"]`), "id") == "tag-column-1"
 }
+
+test "the seesaw shows a row's distances, pulls and tilt" {
+  tab = open_tab("/")
+  load(tab, "4 1 2")
+  expect figures(tab, ".seesaw h2") == ["Row 1 must balance at 1 1/3"]
+  expect figures(tab, ".distances li") == ["1/3", "2/3", "5/3"]
+  expect figures(tab, ".sum") == ["4 × 1/3 = 4/3", "1 × 2/3 + 2 × 5/3 = 12/3"]
+  expect tab.texts(css(".plank .cheese")) == ["4", "1", "2"] and tab.is_visible("7 kg on it")
+  expect tab.attribute(css(".pivot"), "transform") == "translate(138.9)"
+  expect tab.has_text(css(".is-lower"), "1 ×") and turn_of(tab, ".plank") > 2.0
+}
+
+test "a column lies on the seesaw with its top at the left" {
+  tab = open_tab("/")
+  load(tab, ". 3 . / . 4 .")
+  tab.click(css("#tag-column-2"))
+  expect figures(tab, ".seesaw h2") == ["Column 2 must balance at 1 3/4"]
+  expect figures(tab, ".sum") == ["3 × 3/4 = 9/4", "4 × 1/4 = 4/4"]
+  expect turn_of(tab, ".plank") < -2.0
+
+  // The 1 at the bottom adds the 5/4 that's missing.
+  expect tab.is_visible("The wheels on the dock could still balance it.")
+  tab.click(space(7))
+  expect tab.is_visible("To balance, it needs a space that you've crossed out.")
+  place(tab, 1, 7)
+  expect tab.is_visible("Balanced, exactly on its mark.") and turn_of(tab, ".plank") == 0.0
+  place(tab, 2, 7)
+  expect tab.is_visible("Impossible: no placement of the remaining wheels brings it to its mark.")
+}

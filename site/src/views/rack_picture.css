@@ -17,7 +17,3 @@
 }
 
 .tipped .shelf, .tipped .upright { fill: color-mix(in srgb, var(--mark) 65%, #fff); }
-
-@keyframes tip {
-  from { rotate: 0deg; }
-}

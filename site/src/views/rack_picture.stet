@@ -8,7 +8,7 @@ import ../rules/balance { Space }
 
 // How far into its space a shelf and a column's upright are.
 const shelf_inset = 82
-const upright_inset = 6
+const upright_inset = 8
 
 data Point { x: F64, y: F64 }
 

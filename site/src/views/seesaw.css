@@ -1,0 +1,54 @@
+.seesaw { --accent: light-dark(var(--mark), color-mix(in srgb, var(--mark) 55%, #fff)); }
+
+header { display: flex; align-items: center; justify-content: space-between; gap: 0.5rem; min-height: 2.2rem; }
+h2 { margin: 0; color: var(--accent); font-size: 1.35rem; }
+.aim { color: var(--foreground); font: 500 1rem var(--font-sans); }
+.so-far { font-size: 0.85rem; white-space: nowrap; }
+
+.seesaw > svg { display: block; width: 100%; overflow: visible; }
+.ground { fill: #8fb56a; }
+.pivot { fill: var(--accent); stroke: var(--accent); stroke-width: 4; stroke-linejoin: round; }
+
+.plank {
+  transition: rotate 0.7s var(--swing);
+  animation: tip 0.7s var(--swing);
+}
+
+.plank > rect { fill: var(--wood-dark); }
+text { fill: var(--cream); font: 700 15px var(--font-sans); text-anchor: middle; }
+
+.distances {
+  display: grid;
+  grid-auto-flow: column;
+  grid-auto-columns: 1fr;
+  place-items: center;
+  height: 2.4rem;
+  margin: 0.2rem 0 0;
+  padding: 0;
+  font-size: 1.2rem;
+  list-style: none;
+}
+
+.distances li { margin: 0; }
+.caption { margin: 0; font-size: 0.75rem; text-align: center; }
+
+.working { display: grid; grid-template-columns: 1fr 1fr; gap: 0.5rem; margin-block: 0.6rem; }
+
+.pulls {
+  padding: 0.35rem 0.6rem;
+  border-radius: 0.6rem;
+  background: light-dark(#f6eedb, #34313a);
+  text-align: center;
+}
+
+.pulls small { font-size: 0.7rem; letter-spacing: 0.07em; text-transform: uppercase; }
+.is-lower { box-shadow: inset 0 -3px var(--accent); }
+.sum { margin: 0; font-size: 1.1rem; line-height: 2.1rem; }
+.sum span { white-space: nowrap; }
+
+.verdict { display: flex; align-items: center; gap: 0.5rem; min-height: 2.7rem; margin: 0; font-size: 0.92rem; line-height: 1.35; }
+.verdict :global(svg) { flex: none; }
+.verdict:not(.is-possible) { font-weight: 600; }
+.is-balanced { color: light-dark(var(--level), #8bd6a0); }
+.is-blocked { color: light-dark(#8f5600, #f0bd6b); }
+.is-impossible { color: light-dark(#a3261b, #ff9f94); }
