@@ -28,8 +28,13 @@
   :root { --beside-rack: 40rem; }
 }
 
-body {
-  background: light-dark(#bfe0f2, #16203d);
+.scene {
+  position: fixed;
+  inset: 0;
+  z-index: -2;
+  width: 100%;
+  height: 100lvh;
+  background: linear-gradient(light-dark(#9fd2f0, #101936), light-dark(#f4f3df, #5a4a78) 65%);
 }
 
 .axis-row { --mark: var(--row-mark); }

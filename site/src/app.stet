@@ -1,9 +1,18 @@
 import ./views/dock { Dock }
 import ./views/seesaw { Seesaw }
 import ./views/tram { Tram }
+import ./views/valley { Valley }
 
 view Page() {
   <div class="page">
+    <svg
+      class="scene"
+      viewBox="0 0 1600 900"
+      preserveAspectRatio="xMinYMid slice"
+      aria-hidden="true"
+    >
+      <Valley progress={0.0}/>
+    </svg>
     <header><h1>"Cheese on the Valley Tram"</h1></header>
     <main>
       <div class="station">

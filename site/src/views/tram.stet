@@ -10,8 +10,8 @@ import ./shelves { Shelves }
 pub view Tram() {
   <section class="tram" aria-label="The tram">
     <svg class="hanger" viewBox="-100 -90 200 90" aria-hidden="true">
-      <path class="cable" d="M-3000 -308 3000 172"/>
-      <Hanger slope={0.08}/>
+      <path class="cable" d="M-3000 -188 3000 52"/>
+      <Hanger slope={0.04}/>
     </svg>
     <div class="roof"></div>
     <div class="cabin">
