@@ -1,10 +1,13 @@
+import widgets/tooltips
+import ./keys
 import ./views/dock { Dock }
 import ./views/seesaw { Seesaw }
+import ./views/tools { Tools }
 import ./views/tram { Tram }
 import ./views/valley { Valley }
 
 view Page() {
-  <div class="page">
+  <div class="page" on.keydown={keys.press_on_page(event)}>
     <svg
       class="scene"
       viewBox="0 0 1600 900"
@@ -19,7 +22,11 @@ view Page() {
         <Tram/>
         <Dock/>
       </div>
-      <aside><Seesaw/></aside>
+      <aside>
+        <Tools/>
+        <Seesaw/>
+      </aside>
     </main>
+    <tooltips.Tooltips/>
   </div>
 }

@@ -51,3 +51,53 @@ test "a full rack that doesn't balance isn't finished" {
   for spot in [4, 8] { tab.click(space(spot)) }
   expect tab.is_visible("Loaded to plan. Every line balances.")
 }
+
+test "crossing the rest and emptying the rack are one step each, to undo and redo" {
+  tab = open_tab("/")
+  expect tab.is_disabled("Undo") and tab.is_disabled("Empty the rack")
+  place(tab, 3, 4)
+  tab.click(css("#tag-column-2"))
+  tab.click("Cross the rest")
+  expect rack_of(tab) == ". x . / . 3 . / . x ." and tab.is_disabled("Cross the rest")
+  tab.click("Empty the rack")
+  expect rack_of(tab) == ". . . / . . . / . . ."
+  tab.click("Undo")
+  tab.click("Undo")
+  expect rack_of(tab) == ". . . / . 3 . / . . ."
+  tab.click("Redo")
+  expect rack_of(tab) == ". x . / . 3 . / . x ."
+}
+
+test "a wheel that's put back where it was makes no step" {
+  tab = open_tab("/")
+  place(tab, 3, 4)
+  tab.double_click(space(4))
+  tab.click("Undo")
+  expect rack_of(tab) == ". . . / . . . / . . ."
+}
+
+test "the keys move, place, cross out, weigh and undo" {
+  tab = open_tab("/")
+  tab.focus(space(0))
+
+  // The arrows stop at the edges, and this load has no 9.
+  for key in ["left", "up", "2", "right", "9", "right", "right", "x", "down", "4", "c"] {
+    tab.press(key)
+  }
+
+  expect rack_of(tab) == "2 . x / . . 4 / . . ." and tab.has_text(css(".seesaw h2"), "Column 3")
+  tab.press("r")
+  expect tab.has_text(css(".seesaw h2"), "Row 2")
+  tab.press("backspace")
+  expect rack_of(tab) == "2 . x / . . . / . . ."
+  tab.press("ctrl+z")
+  expect rack_of(tab) == "2 . x / . . 4 / . . ."
+}
+
+test "Escape lets go of a wheel" {
+  tab = open_tab("/")
+  tab.click("3 kg wheel")
+  tab.press("escape")
+  tab.click(space(0))
+  expect rack_of(tab) == "x . . / . . . / . . ."
+}

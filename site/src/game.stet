@@ -1,4 +1,5 @@
 // The run that's being loaded, and what the player can do to it.
+import extra/undo
 import ./rules/balance { Space, Weight }
 import ./rules/plan { Line }
 import ./rules/rack { Rack }
@@ -13,14 +14,26 @@ pub var held: Weight? = none
 // The line that's on the seesaw. It follows the player's moves, keeping to rows or to columns.
 pub var selected = Line { axis: :row, index: 0 }
 
+// The space that last had the focus or a move, which is where the Tab key enters the rack.
+pub var cursor: Size = 0
+
+var history = undo.History<Rack>.new()
+
+pub live can_undo = @history.can_undo()
+pub live can_redo = @history.can_redo()
 pub live plan = @run.plan
 pub live verdicts = Map.of(@plan.lines(), line => (line, @rack.verdict(line)))
 
 pub fn select(line: Line) { @selected = line }
 
+pub fn move_cursor(spot: Size) { @cursor = spot }
+pub fn let_go() { @held = none }
+
 pub fn put(spot: Size, space: Space) {
-  @rack.put(spot, space)
-  @held = none
+  var next = copy @rack
+  next.put(spot, space)
+  change_to(next)
+  @cursor = spot
   @selected = @plan.line_through(spot, @selected.axis)
 }
 
@@ -40,3 +53,31 @@ pub fn pick(weight: Weight) {
 pub fn take_back(weight: Weight) {
   if @rack.spaces.find(:wheel(weight)) is some(spot) { put(spot, :open) }
 }
+
+pub fn cross_out_rest() {
+  var next = copy @rack
+  for step, space in @rack.along(@selected) {
+    if space == :open { next.put(@selected.spot(step, @plan.side), :crossed) }
+  }
+
+  change_to(next)
+}
+
+pub fn empty_rack() { change_to(Rack(@plan)) }
+
+pub fn step_back() {
+  if @history.undo(edit @rack) { after_change() }
+}
+
+pub fn step_forward() {
+  if @history.redo(edit @rack) { after_change() }
+}
+
+// Makes one step that can be undone.
+fn change_to(take next: Rack) {
+  if next == @rack { return let_go() }
+  @history.record(replace(edit @rack, next))
+  after_change()
+}
+
+fn after_change() { let_go() }

@@ -56,6 +56,8 @@ pub fn Rack.spare(self) -> List<Weight> {
   @plan.wheels.filter(weight => not @spaces.has(:wheel(weight)))
 }
 
+pub fn Rack.is_untouched(self) -> Bool { @spaces.all(space => space == :open) }
+
 pub fn Rack.along(self, line: Line) -> List<Space> { line.spaces_in(@spaces, @plan.side) }
 
 pub fn Rack.verdict(self, line: Line) -> Verdict {

@@ -1,5 +1,6 @@
 // The rack: a drawing, with a clear button over each space.
 import ../game
+import ../keys
 import ../rules/balance { Space }
 import ./rack_picture { RackPicture }
 
@@ -25,7 +26,10 @@ view SpaceButton(spot: Size, space: Space) {
     class="plain space"
     class.is-held={space is :wheel(weight) and game.held == weight}
     aria-label="{game.plan.spot_name(spot)}: {describe(space)}"
+    tabindex={if game.cursor == spot { 0 } else { -1 }}
     on.click={game.press_space(spot)}
+    on.focus={game.move_cursor(spot)}
+    on.keydown={keys.press_on_space(event, spot)}
   ></button>
 }
 

@@ -1,0 +1,44 @@
+// The buttons that act on the rack.
+import icons { Icon }
+import ../game
+
+pub view Tools() {
+  <div class="paper tools" role="group" aria-label="Tools">
+    <button
+      class="ghost icon"
+      aria-label="Undo"
+      data-tip="Undo"
+      disabled={not game.can_undo}
+      on.click={game.step_back()}
+    >
+      <Icon name={icons.undo_2}/>
+    </button>
+    <button
+      class="ghost icon"
+      aria-label="Redo"
+      data-tip="Redo"
+      disabled={not game.can_redo}
+      on.click={game.step_forward()}
+    >
+      <Icon name={icons.redo_2}/>
+    </button>
+    <button
+      class="ghost icon"
+      aria-label="Empty the rack"
+      data-tip="Empty the rack"
+      disabled={game.rack.is_untouched()}
+      on.click={game.empty_rack()}
+    >
+      <Icon name={icons.trash_2}/>
+    </button>
+    <button
+      class="ghost"
+      data-tip="Cross out the open spaces of {game.selected.name()}"
+      disabled={not game.rack.along(game.selected).has(:open)}
+      on.click={game.cross_out_rest()}
+    >
+      <Icon name={icons.x}/>
+      "Cross the rest"
+    </button>
+  </div>
+}
