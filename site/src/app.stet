@@ -1,6 +1,7 @@
 import widgets/tooltips
 import ./keys
 import ./views/dock { Dock }
+import ./views/masthead { Masthead }
 import ./views/seesaw { Seesaw }
 import ./views/tools { Tools }
 import ./views/tram { Tram }
@@ -16,7 +17,7 @@ view Page() {
     >
       <Valley progress={0.0}/>
     </svg>
-    <header><h1>"Cheese on the Valley Tram"</h1></header>
+    <Masthead/>
     <main>
       <div class="station">
         <Tram/>

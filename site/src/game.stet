@@ -1,12 +1,17 @@
 // The run that's being loaded, and what the player can do to it.
+import storage
 import extra/undo
 import ./rules/balance { Space, Weight }
+import ./rules/logbook { Logbook }
 import ./rules/plan { Line }
 import ./rules/rack { Rack }
-import ./rules/timetable { runs }
+import ./rules/timetable { Run }
 
-pub var run = runs[0]
-pub var rack = Rack(runs[0].plan)
+live saved = storage.slot("logbook", Logbook {}, on.outside_change: catch_up())
+pub live logbook = @saved.value
+
+pub var run = @logbook.current_run()
+pub var rack = @logbook.rack_for(@run)
 
 // The wheel that has been picked, and that goes into the next space to be pressed.
 pub var held: Weight? = none
@@ -80,4 +85,31 @@ fn change_to(take next: Rack) {
   after_change()
 }
 
-fn after_change() { let_go() }
+fn after_change() {
+  let_go()
+  save()
+}
+
+pub fn open(next: Run) {
+  @run = next
+  @selected = Line { axis: :row, index: 0 }
+  @cursor = 0
+  restore_rack()
+  save()
+}
+
+fn restore_rack() {
+  @rack = @logbook.rack_for(@run)
+  @history.clear()
+  let_go()
+}
+
+// Follows another tab that has worked on the same run.
+fn catch_up() {
+  if @logbook.rack_for(@run) != @rack { restore_rack() }
+}
+
+fn save() {
+  (current, loaded) = (@run, @rack)
+  @saved.change(book => book.record(current, loaded))
+}

@@ -58,3 +58,8 @@ pub fn turn_of(tab: BrowserTab, selector: Str) -> F64 {
 pub fn figures(tab: BrowserTab, selector: Str) -> List<Text> {
   tab.texts(css(selector)).map(text => text.replace(" / ", "/"))
 }
+
+pub fn choose_run(tab: BrowserTab, number: Int) {
+  tab.click(css("#timetable"))
+  tab.click(css("#run-{number}"))
+}

@@ -72,3 +72,9 @@ pub const runs: List<Run> = [
     "When a line has a few ways left, try each, and see whether it takes a wheel that another line needs.",
   ),
 ]
+
+// A run is known by its load, so that a saved rack is never matched with some other plan.
+pub fn Run.id(self) -> Text { notation.write(@answer) }
+
+// Its place in the timetable, counting from 1.
+pub fn Run.number(self) -> Int? { runs.find(self).map(index => index + 1) }

@@ -1,0 +1,68 @@
+// Choosing runs, and what's kept between visits.
+import test_tabs { css, open_tab, wait }
+import ./player { choose_run, figures, load, place, rack_of, space }
+
+with test_tabs
+
+test "each run keeps its own rack, through a reload" {
+  tab = open_tab("/")
+  load(tab, "2 x")
+  choose_run(tab, 4)
+  place(tab, 6, 3)
+  tab.reload()
+  expect figures(tab, ".row-tags .tag") == ["4", "1 2/5", "2", "1 5/7"]
+  expect rack_of(tab) == ". . . 6 / . . . . / . . . . / . . . ."
+  choose_run(tab, 1)
+  expect rack_of(tab) == "2 x . / . . . / . . ."
+}
+
+test "the hand, the selection and the history don't follow to a smaller rack" {
+  tab = open_tab("/")
+  choose_run(tab, 12)
+  tab.press_in(space(35), "0")
+  expect tab.texts(css("#rack .cheese")) == ["10"]
+  tab.click("2 kg wheel")
+  choose_run(tab, 1)
+  expect tab.is_disabled("Undo") and tab.has_text(css(".seesaw h2"), "Row 1")
+  tab.press("c")
+  tab.click(space(0))
+  expect rack_of(tab) == "x . . / . . . / . . ."
+}
+
+test "the timetable shows what's begun and delivered, even after the rack is emptied" {
+  tab = open_tab("/")
+  load(tab, "2 1 . / . 3 . / . . 4")
+  tab.click("Empty the rack")
+  choose_run(tab, 2)
+  load(tab, "x")
+  tab.click(css("#timetable"))
+  expect tab.is_visible("1 of 12 runs delivered")
+  expect tab.texts(css(".ticket small"))[..3]
+    == ["3 × 3 · delivered", "3 × 3 · begun", "3 × 3 · 6 wheels"]
+}
+
+test "two tabs share a rack, and neither undoes or erases the other's work" {
+  first = open_tab("/")
+  second = open_tab("/")
+  place(first, 2, 0)
+  wait(1s)
+  place(second, 1, 1)
+  wait(1s)
+  expect rack_of(first) == "2 1 . / . . . / . . ." and first.is_disabled("Undo")
+  choose_run(second, 2)
+  place(second, 5, 8)
+  place(first, 3, 4)
+  wait(1s)
+  expect rack_of(first) == "2 1 . / . 3 . / . . ." and second.is_enabled("Undo")
+  choose_run(first, 2)
+  expect rack_of(first) == ". . . / . . . / . . 5"
+}
+
+test "the game goes on when nothing can be saved" {
+  tab = open_tab("/")
+  tab.set_storage_full(true)
+  load(tab, "2 1")
+  expect rack_of(tab) == "2 1 . / . . . / . . ."
+  choose_run(tab, 2)
+  expect tab.is_visible("5 wheels · 15 kg")
+}
