@@ -1,5 +1,6 @@
 import widgets/tooltips
 import ./keys
+import ./views/advice { Advice }
 import ./views/dock { Dock }
 import ./views/masthead { Masthead }
 import ./views/seesaw { Seesaw }
@@ -26,6 +27,7 @@ view Page() {
       <aside>
         <Tools/>
         <Seesaw/>
+        <Advice/>
       </aside>
     </main>
     <tooltips.Tooltips/>

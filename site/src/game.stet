@@ -79,7 +79,7 @@ pub fn step_forward() {
 }
 
 // Makes one step that can be undone.
-fn change_to(take next: Rack) {
+pub fn change_to(take next: Rack) {
   if next == @rack { return let_go() }
   @history.record(replace(edit @rack, next))
   after_change()

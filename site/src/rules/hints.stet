@@ -34,6 +34,20 @@ pub fn Hint.apply(self, edit rack: Rack) {
   }
 }
 
+// A hint holds while the player only adds to the rack that it was given for, and until it has been
+// carried out.
+pub fn Hint.is_pending(self, given_for: Rack, rack: Rack) -> Bool {
+  if rack.plan != given_for.plan or rack.is_solved() { return false }
+  for spot, space in given_for.spaces {
+    if space != :open and rack.spaces[spot] != space { return false }
+  }
+
+  match self {
+    :mistake(_) => true
+    :deduction(deduction) => deduction.moves.any(move => rack.spaces[move.spot] != move.space)
+  }
+}
+
 // The deductions that take an empty rack to a solved one. Each is forced, so a plan that has them
 // has just one solution.
 pub fn solve(plan: Plan) -> List<Deduction>? {
@@ -47,11 +61,6 @@ pub fn solve(plan: Plan) -> List<Deduction>? {
   steps
 }
 
-// A rough measure of how much thought the step takes.
-pub fn Deduction.effort(self) -> Int {
-  @ways.sum(way => if way.spoils is none { 1 } else { 3 })
-}
-
 // Looks at each line alone before it tries a line's ways against the others.
 fn next_deduction(rack: Rack) -> Deduction? {
   var choices = List<(Line, List<List<Space>>)>()
@@ -60,7 +69,8 @@ fn next_deduction(rack: Rack) -> Deduction? {
     if ways_to_finish(rack, line, most_ways) is some(ways) { choices.push((line, ways)) }
   }
 
-  choices.sort_by(((_, ways)) => ways.size)
+  // Fewer ways are easier to compare, and a smaller denominator makes for easier sums.
+  choices.sort_by(((line, ways)) => (ways.size, rack.plan.mark(line).denominator))
   for (line, ways) in choices {
     if deduce(rack, line, ways.map(spaces => Way { spaces })) is some(found) { return found }
   }

@@ -9,6 +9,10 @@ pub table Axis | label: Str | near_end: Str | far_end: Str {
   column       | "Column"   | "top"         | "bottom"
 }
 
+pub fn Axis.other(self) -> Axis {
+  if self == :row { :column } else { :row }
+}
+
 pub data Line { axis: Axis, index: Size }
 
 pub fn Line.name(self) -> Text { "{@axis.name} {@index + 1}" }

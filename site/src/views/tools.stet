@@ -1,5 +1,6 @@
 // The buttons that act on the rack.
 import icons { Icon }
+import ../conductor
 import ../game
 
 pub view Tools() {
@@ -39,6 +40,10 @@ pub view Tools() {
     >
       <Icon name={icons.x}/>
       "Cross the rest"
+    </button>
+    <button class="primary end" disabled={game.rack.is_solved()} on.click={conductor.ask()}>
+      <Icon name={icons.lightbulb}/>
+      "Hint"
     </button>
   </div>
 }

@@ -1,0 +1,58 @@
+import test_tabs { css, open_tab }
+import ./player { choose_run, load, place, rack_of, space }
+
+with test_tabs
+
+test "a hint nudges, then shows its ways, and then fills in what they agree on" {
+  tab = open_tab("/")
+  choose_run(tab, 2)
+  load(tab, ". . . / x 3 x")
+  tab.click("Hint")
+  expect tab.is_visible("Look at column 1") and tab.has_text(css(".seesaw h2"), "Column 1")
+  expect tab.texts(css(".advice p"))
+    == ["The other columns leave it 1 kg of the 15. That gives 1 way to finish it."]
+  expect tab.count(css(".strip")) == 0
+  tab.click("Show me")
+  expect tab.texts(css(".strip span")) == ["1", "×", "×"]
+  expect tab.is_visible("So the 1 goes in space 1 and space 3 stays empty.")
+  tab.click("Fill it in")
+  expect rack_of(tab) == "1 . . / x 3 x / x . ." and tab.is_visible("The conductor says")
+  tab.click("Undo")
+  expect rack_of(tab) == ". . . / x 3 x / . . ."
+}
+
+test "a hint stays while it's carried out by hand, and goes if what it rests on changes" {
+  tab = open_tab("/")
+  choose_run(tab, 2)
+  load(tab, ". . . / x 3 x")
+  tab.click("Hint")
+  place(tab, 1, 0)
+  expect tab.is_visible("Look at column 1")
+  match each("finish", "change", "leave") {
+    "finish" => tab.click(space(6))
+    "change" => tab.click(space(3))
+    else => choose_run(tab, 1)
+  }
+
+  expect tab.is_visible("The conductor says")
+}
+
+test "a hint points out a mistake that no line shows yet" {
+  tab = open_tab("/")
+  place(tab, 4, 0)
+  tab.click("Hint")
+  expect tab.is_visible("The 4 kg wheel in row 1, column 1 doesn't belong there.")
+  tab.click("Take it out")
+  expect rack_of(tab) == ". . . / . . . / . . ."
+}
+
+test "hints alone finish the hardest run" {
+  set_time_limit(120s)
+  tab = open_tab("/")
+  choose_run(tab, 12)
+  while tab.is_enabled("Hint") {
+    for button in ["Hint", "Show me", "Fill it in"] { tab.click(button) }
+  }
+
+  expect tab.count(css(".tag.is-balanced")) == 12
+}

@@ -1,0 +1,109 @@
+// The conductor's card, which has the run's tip until a hint is asked for.
+import ../conductor
+import ../game
+import ../rules/hints { Deduction, Way }
+import ../rules/notation
+import ./cheese { CheeseIcon }
+
+pub view Advice() {
+  <section
+    id="advice"
+    class="paper advice"
+    aria-label="The conductor"
+    aria-live="polite"
+    tabindex="-1"
+  >
+    match conductor.hint {
+      none => {
+        <h2>"The conductor says"</h2>
+        <p>{game.run.tip}</p>
+      }
+      some(:mistake(spot)) => <Mistake spot={spot}/>
+      some(:deduction(step)) => {
+        <h2>"Look at {step.line.name()}"</h2>
+        if conductor.shows_ways { <Ways step={step}/> } else { <Nudge step={step}/> }
+      }
+    }
+  </section>
+}
+
+view Mistake(spot: Size) {
+  thing = if game.rack.spaces[spot] is :wheel(weight) { "{weight} kg wheel" } else { "cross" }
+
+  <h2>"Something is out of place"</h2>
+  <p>"The {thing} in {game.plan.spot_name(spot)} doesn't belong there."</p>
+  <Replies accept="Take it out" on.accept={conductor.follow()}/>
+}
+
+view Nudge(step: Deduction) {
+  denominator = game.plan.mark(step.line).denominator
+
+  <p>
+    if denominator > 1 {
+      "By its denominator, it weighs a multiple of {denominator} kg. "
+    }
+    "The other {step.line.axis.name}s leave it {list_totals(step.totals)} kg of the {game.plan.whole_load()}. "
+    "That gives {step.ways.size.with_noun("way", "ways")} to finish it."
+  </p>
+  <Replies accept="Show me" on.accept={conductor.show_ways()}/>
+}
+
+view Ways(step: Deduction) {
+  <ul class="ways">
+    for index, way in step.ways key index { <WayStrip way={way}/> }
+  </ul>
+  <p>
+    if step.ways.any(way => way.spoils is not none) {
+      "A gray way leaves another line with none of its own. "
+    }
+    {conclusion(step)}
+  </p>
+  <Replies accept="Fill it in" on.accept={conductor.follow()}/>
+}
+
+view WayStrip(way: Way) {
+  <li class.is-ruled-out={way.spoils is not none}>
+    <div class="strip" role="img" aria-label={notation.write(way.spaces)}>
+      for index, space in way.spaces key index {
+        <span>
+          if space is :wheel(weight) { <CheeseIcon weight={weight}/> } else { "×" }
+        </span>
+      }
+    </div>
+    if way.spoils is some(line) { <small>"spoils {line.name()}"</small> }
+  </li>
+}
+
+view Replies(accept: Str, on.accept) {
+  <div class="row">
+    <button class="small" on.click={on.accept()}>{accept}</button>
+    <button class="small ghost" on.click={conductor.dismiss()}>"I'll take it from here"</button>
+  </div>
+}
+
+fn list_totals(totals: [Int]) -> Text {
+  if totals.size > 5 { return "at most {totals[totals.size - 1]}" }
+  join_words(totals.map(total => "{total}"), "or")
+}
+
+fn conclusion(step: Deduction) -> Text {
+  var facts = List<Text>(), empty = List<Text>()
+  for move in step.moves {
+    position = game.plan.line_through(move.spot, step.line.axis.other()).index + 1
+    if move.space is :wheel(weight) {
+      facts.push("the {weight} goes in space {position}")
+    } else {
+      empty.push("{position}")
+    }
+  }
+
+  if empty.size == 1 { facts.push("space {empty[0]} stays empty") }
+  if empty.size > 1 { facts.push("spaces {join_words(empty, "and")} stay empty") }
+  opening = if step.ways.count(way => way.spoils is none) > 1 { "Whichever it is," } else { "So" }
+  "{opening} {join_words(facts, "and")}."
+}
+
+fn join_words(words: [Text], conjunction: Str) -> Text {
+  if words.size < 2 { return words.join("") }
+  "{words[..words.size - 1].join(", ")} {conjunction} {words[words.size - 1]}"
+}
