@@ -1,8 +1,10 @@
 import widgets/tooltips
+import ./journey
 import ./keys
 import ./views/advice { Advice }
 import ./views/dock { Dock }
 import ./views/masthead { Masthead }
+import ./views/ride { Ride }
 import ./views/seesaw { Seesaw }
 import ./views/tools { Tools }
 import ./views/tram { Tram }
@@ -19,17 +21,21 @@ view Page() {
       <Valley progress={0.0}/>
     </svg>
     <Masthead/>
-    <main>
-      <div class="station">
-        <Tram/>
-        <Dock/>
-      </div>
-      <aside>
-        <Tools/>
-        <Seesaw/>
-        <Advice/>
-      </aside>
-    </main>
+    if journey.progress is some(progress) { <Ride progress={progress}/> } else { <Dairy/> }
     <tooltips.Tooltips/>
   </div>
+}
+
+view Dairy() {
+  <main>
+    <div class="station">
+      <Tram/>
+      <Dock/>
+    </div>
+    <aside>
+      <Tools/>
+      <Seesaw/>
+      <Advice/>
+    </aside>
+  </main>
 }

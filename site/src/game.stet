@@ -1,6 +1,7 @@
 // The run that's being loaded, and what the player can do to it.
 import storage
 import extra/undo
+import ./journey
 import ./rules/balance { Space, Weight }
 import ./rules/logbook { Logbook }
 import ./rules/plan { Line }
@@ -88,6 +89,7 @@ pub fn change_to(take next: Rack) {
 fn after_change() {
   let_go()
   save()
+  if @rack.is_solved() { journey.depart() } else { journey.return_to_dairy() }
 }
 
 pub fn open(next: Run) {
@@ -101,6 +103,7 @@ pub fn open(next: Run) {
 fn restore_rack() {
   @rack = @logbook.rack_for(@run)
   @history.clear()
+  journey.return_to_dairy()
   let_go()
 }
 

@@ -19,6 +19,12 @@ pub fn Logbook.rack_for(self, run: Run) -> Rack {
 pub fn Logbook.is_delivered(self, run: Run) -> Bool { @delivered.has(run.id()) }
 pub fn Logbook.delivered_runs(self) -> List<Run> { runs.filter(run => @is_delivered(run)) }
 
+// The next run that's still to be delivered, going round to any that were passed over.
+pub fn Logbook.run_after(self, run: Run) -> Run? {
+  from = run.number() else 0
+  (runs[from..] + runs[..from]).first_where(other => other != run and not @is_delivered(other))
+}
+
 // A run stays delivered if its rack is emptied for another try.
 pub fn Logbook.record(edit self, run: Run, rack: Rack) {
   @current = run.id()

@@ -9,3 +9,10 @@ test "a damaged rack is read as far as the rules allow" {
   book.racks[run.id()] = each("2 1", "brie")
   expect book.rack_for(run).is_untouched()
 }
+
+test "the next run passes over those that are delivered, and goes round" {
+  book = Logbook { delivered: [0, 4, 11].map(index => runs[index].id()) }
+  expect book.run_after(runs[3]) == runs[5]
+  expect book.run_after(runs[10]) == runs[1]
+  expect Logbook { delivered: runs.map(Run.id) }.run_after(runs[3]) is none
+}

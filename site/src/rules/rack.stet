@@ -58,6 +58,10 @@ pub fn Rack.spare(self) -> List<Weight> {
 
 pub fn Rack.is_untouched(self) -> Bool { @spaces.all(space => space == :open) }
 
+pub fn Rack.without_crosses(self) -> Rack {
+  Rack.loaded(@plan, @spaces.map(space => if space == :crossed { Space.open } else { space }))
+}
+
 pub fn Rack.along(self, line: Line) -> List<Space> { line.spaces_in(@spaces, @plan.side) }
 
 pub fn Rack.verdict(self, line: Line) -> Verdict {

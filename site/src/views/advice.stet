@@ -1,6 +1,7 @@
 // The conductor's card, which has the run's tip until a hint is asked for.
 import ../conductor
 import ../game
+import ../journey
 import ../rules/hints { Deduction, Way }
 import ../rules/notation
 import ./cheese { CheeseIcon }
@@ -14,6 +15,10 @@ pub view Advice() {
     tabindex="-1"
   >
     match conductor.hint {
+      none if game.rack.is_solved() => {
+        <h2>"All aboard"</h2>
+        <div><button on.click={journey.depart(delay: 0s)}>"Send it down the valley"</button></div>
+      }
       none => {
         <h2>"The conductor says"</h2>
         <p>{game.run.tip}</p>
