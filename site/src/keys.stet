@@ -1,5 +1,6 @@
 // Playing by keyboard.
 import widgets/shortcuts { Command }
+import ./carrying
 import ./game
 import ./rules/balance { Space, Weight }
 
@@ -20,7 +21,10 @@ pub fn press_on_page(event: KeyEvent) {
   match @listener.press(event, commands) else return {
     :row => game.select(game.plan.line_through(game.cursor, :row))
     :column => game.select(game.plan.line_through(game.cursor, :column))
-    :let_go => game.let_go()
+    :let_go => {
+      carrying.call_off()
+      game.let_go()
+    }
     :undo => game.step_back()
     :redo => game.step_forward()
   }

@@ -13,6 +13,7 @@
   padding: 0;
   background: none;
   cursor: grab;
+  touch-action: none;
   transition: translate 0.15s, opacity 0.2s;
 }
 
@@ -21,7 +22,18 @@
   filter: drop-shadow(0 0 2px #fff) drop-shadow(0 0 6px #fff);
 }
 
-.is-loaded { opacity: 0.35; filter: grayscale(1); cursor: pointer; }
+.is-loaded { opacity: 0.35; filter: grayscale(1); cursor: pointer; touch-action: manipulation; }
+.is-carried { opacity: 0.35; }
+
+.carried {
+  position: fixed;
+  z-index: 2;
+  width: 5.5rem;
+  translate: -50% -60%;
+  rotate: -6deg;
+  filter: drop-shadow(0 0.5rem 0.4rem #0005);
+  pointer-events: none;
+}
 
 .prompt {
   margin: 0;

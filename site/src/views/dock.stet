@@ -1,4 +1,5 @@
 // The platform where the wheels wait. Each keeps its own place, so none shifts under the pointer.
+import ../carrying
 import ../game
 import ../rules/balance { Weight }
 import ./cheese { CheeseIcon }
@@ -9,6 +10,11 @@ pub view Dock() {
       for weight in game.plan.wheels { <DockPlace weight={weight}/> }
     </div>
     <p class="prompt" role="status">{prompt()}</p>
+    if carrying.wheel is some(weight) {
+      <div class="carried" style.left="{carrying.pointer.x}px" style.top="{carrying.pointer.y}px">
+        <CheeseIcon weight={weight}/>
+      </div>
+    }
   </section>
 }
 
@@ -17,9 +23,11 @@ view DockPlace(weight: Weight) {
 
   <button
     class="plain place"
+    class.is-carried={carrying.wheel == weight}
     class.is-loaded={@is_loaded}
     aria-label={if @is_loaded { "Take back the {weight} kg wheel" } else { "{weight} kg wheel" }}
     aria-pressed={game.held == weight}
+    on.pointerdown={if not @is_loaded { carrying.grip(weight, event) }}
     on.click={if @is_loaded { game.take_back(weight) } else { game.pick(weight) }}
   >
     <CheeseIcon weight={weight}/>

@@ -20,7 +20,8 @@ svg { position: absolute; inset: 0; width: 100%; height: 100%; overflow: visible
   touch-action: manipulation;
 }
 
-.is-held { box-shadow: inset 0 0 0 3px var(--ink); }
+.has-wheel { cursor: grab; touch-action: none; }
+.is-held, .is-target { box-shadow: inset 0 0 0 3px var(--ink); }
 .space:focus-visible { outline: 3px solid var(--column-mark); outline-offset: -3px; }
 
 @media (hover: hover) {

@@ -1,4 +1,5 @@
 // The rack: a drawing, with a clear button over each space.
+import ../carrying
 import ../game
 import ../keys
 import ../rules/balance { Space }
@@ -24,10 +25,13 @@ view SpaceButton(spot: Size, space: Space) {
   <button
     id="space-{spot}"
     class="plain space"
+    class.has-wheel={space is :wheel(_)}
+    class.is-target={carrying.target == spot}
     class.is-held={space is :wheel(weight) and game.held == weight}
     aria-label="{game.plan.spot_name(spot)}: {describe(space)}"
     tabindex={if game.cursor == spot { 0 } else { -1 }}
     on.click={game.press_space(spot)}
+    on.pointerdown={if space is :wheel(weight) { carrying.grip(weight, event) }}
     on.focus={game.move_cursor(spot)}
     on.keydown={keys.press_on_space(event, spot)}
   ></button>

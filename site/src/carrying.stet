@@ -1,0 +1,80 @@
+// Dragging a wheel, from the dock or from the rack. Nothing changes until it's dropped.
+import browser
+import page
+import extra/sortable/dragging { Point }
+import ./game
+import ./journey
+import ./rules/balance { Weight }
+
+pub var wheel: Weight? = none
+
+// The spot under the pointer.
+pub var target: Size? = none
+
+live drag = dragging.drag<Weight>(
+  on.lift: lift(value),
+  on.follow: aim(),
+  on.drop: drop(),
+  on.cancel: finish(),
+)
+
+pub live pointer: Point = @drag.pointer
+
+// A wheel counts as a handle, so a finger doesn't have to rest on it first.
+pub fn grip(weight: Weight, event: PointerEvent) {
+  @drag.begin(weight, event.handle, on_handle: true)
+}
+
+fn lift(weight: Weight) {
+  game.let_go()
+  @wheel = weight
+  @target = spot_at(@pointer)
+}
+
+fn aim() {
+  spot = spot_at(@pointer)
+  if spot == @target { return }
+  @target = spot
+
+  // An unsteady press still counts as a click. Once the wheel has left its place, the rack takes
+  // the pointer, so that bringing it back doesn't.
+  @drag.capture_in(document.element("div#rack"))
+}
+
+pub fn call_off() {
+  @drag.stop()
+  finish()
+}
+
+// The tram doesn't wait for a wheel that's lifted just before it leaves.
+task call_off_at_departure {
+  run while journey.progress is not none
+
+  call_off()
+}
+
+fn drop() {
+  if @wheel is some(weight) {
+    if spot_at(@pointer) is some(spot) {
+      game.put(spot, :wheel(weight))
+    } else {
+      game.take_back(weight)
+    }
+  }
+
+  finish()
+}
+
+fn finish() { (@wheel, @target) = (none, none) }
+
+fn spot_at(point: Point) -> Size? {
+  rack = try page.rect("#rack")
+  column = try step_at((point.x - rack.x) / rack.width)
+  row = try step_at((point.y - rack.y) / rack.height)
+  row * game.plan.side + column
+}
+
+// The space that's this part of the way along a line.
+fn step_at(part: F64) -> Int? {
+  if 0.0 <= part < 1.0 { (part * F64(game.plan.side)).to_int() } else { none }
+}

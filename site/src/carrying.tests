@@ -1,0 +1,82 @@
+import test_tabs { css, open_blank_tab, open_tab, wait }
+import ./player { load, place, rack_of, space }
+
+with test_tabs
+
+test "a wheel is dragged into the rack, within it, and out of it" {
+  tab = open_tab("/")
+  tab.drag("3 kg wheel", space(5))
+  expect rack_of(tab) == ". . . / . . 3 / . . ."
+  tab.drag(space(5), space(6))
+  expect rack_of(tab) == ". . . / . . . / 3 . ."
+  tab.drag(space(6), css(".prompt"))
+  expect rack_of(tab) == ". . . / . . . / . . ."
+  expect tab.count(css(".carried")) == 0
+}
+
+test "a drag that ends where it began leaves the wheel there" {
+  tab = open_tab("/")
+  place(tab, 3, 4)
+  tab.point_at(space(4), 20.0, 20.0)
+  tab.pointer_down()
+  tab.point_at(space(5), 20.0, 20.0)
+  expect tab.attribute(css(".is-target"), "id") == "space-5"
+  tab.point_at(space(4), 20.0, 20.0)
+  tab.pointer_up()
+  expect rack_of(tab) == ". . . / . 3 . / . . ."
+  expect tab.is_visible("Pick a wheel, or press a space to cross it out.")
+}
+
+test "Escape calls a drag off" {
+  tab = open_tab("/")
+  tab.point_at("3 kg wheel", 20.0, 20.0)
+  tab.pointer_down()
+  tab.point_at(space(4), 20.0, 20.0)
+  expect tab.texts(css(".carried")) == ["3"]
+  tab.press("escape")
+  tab.pointer_up()
+  expect rack_of(tab) == ". . . / . . . / . . ." and tab.count(css(".carried")) == 0
+}
+
+test "a finger can tap or drag, and a touch that's interrupted changes nothing" {
+  tab = open_blank_tab()
+  tab.add_touch_screen()
+  tab.resize(390, 800)
+  tab.visit("/")
+  tab.tap("2 kg wheel")
+  tab.tap(space(0))
+  tab.finger_down("1 kg wheel", 20.0, 20.0)
+  tab.finger_move(space(1), 20.0, 20.0)
+  tab.finger_up()
+  expect rack_of(tab) == "2 1 . / . . . / . . ."
+
+  tab.finger_down(space(1), 20.0, 20.0)
+  tab.finger_move(space(8), 20.0, 20.0)
+  tab.cancel_touch()
+  expect rack_of(tab) == "2 1 . / . . . / . . ." and tab.count(css(".carried")) == 0
+}
+
+test "a slow tap still picks a wheel" {
+  tab = open_blank_tab()
+  tab.add_touch_screen()
+  tab.visit("/")
+  tab.finger_down("2 kg wheel", 20.0, 20.0)
+  wait(400ms)
+  tab.finger_move("2 kg wheel", each(20.0, 28.0), 20.0)
+  tab.finger_up()
+  wait(400ms)
+  expect tab.is_visible("Now pick a space for the 2 kg wheel.")
+}
+
+test "a drag that's still going when the tram leaves takes nothing off it" {
+  tab = open_tab("/")
+  tab.set_reduced_motion(true)
+  load(tab, "2 1 . / . 3 . / . . 4")
+  tab.point_at(space(4), 20.0, 20.0)
+  tab.pointer_down()
+  tab.point_at(space(5), 20.0, 20.0)
+  wait(2s)
+  tab.point_at(css("h1"), 20.0, 10.0)
+  tab.pointer_up()
+  expect tab.texts(css(".ride .cheese")) == ["2", "1", "3", "4"]
+}
