@@ -109,7 +109,7 @@ fn restore_rack() {
 
 // Follows another tab that has worked on the same run.
 fn catch_up() {
-  if @logbook.rack_for(@run) != @rack { restore_rack() }
+  if @logbook.racks.has(@run.id()) and @logbook.rack_for(@run) != @rack { restore_rack() }
 }
 
 fn save() {

@@ -1,5 +1,5 @@
 // Choosing runs, and what's kept between visits.
-import test_tabs { css, open_tab, wait }
+import test_tabs { becomes_true, css, open_tab, wait }
 import ./player { choose_run, figures, load, place, rack_of, space }
 
 with test_tabs
@@ -64,5 +64,41 @@ test "the game goes on when nothing can be saved" {
   load(tab, "2 1")
   expect rack_of(tab) == "2 1 . / . . . / . . ."
   choose_run(tab, 2)
+  expect tab.is_visible("5 wheels · 15 kg")
+}
+
+test "an extra run is made, kept, and followed by the offer of another" {
+  set_time_limit(120s)
+  tab = open_tab("/")
+  tab.set_reduced_motion(true)
+  tab.click(css("#timetable"))
+  tab.click("New 4 × 4")
+  expect becomes_true(10s, () => tab.is_visible("7 wheels · 28 kg"))
+  place(tab, 7, 0)
+  marks = figures(tab, ".tag")
+  tab.reload()
+  expect figures(tab, ".tag") == marks
+  choose_run(tab, 1)
+  tab.click(css("#timetable"))
+  tab.click("Back to my extra run")
+  expect figures(tab, ".tag") == marks and rack_of(tab).starts_with("7 . . . /")
+
+  tab.click("Empty the rack")
+  while tab.is_enabled("Hint") {
+    for button in ["Hint", "Show me", "Fill it in"] { tab.click(button) }
+  }
+
+  wait(2s)
+  expect tab.is_visible("0 of 12 runs delivered")
+  tab.click("New 5 × 5")
+  expect becomes_true(10s, () => tab.is_visible("9 wheels · 45 kg"))
+}
+
+test "choosing a run stops the search for an extra one" {
+  tab = open_tab("/")
+  tab.click(css("#timetable"))
+  tab.click("New 6 × 6")
+  tab.click(css("#run-2"))
+  wait(5s)
   expect tab.is_visible("5 wheels · 15 kg")
 }

@@ -4,10 +4,10 @@ import ./balance { Space }
 import ./hints
 import ./plan { Axis, Plan, Side }
 
-pub table Grade | label: Str | side: Side | wheel_count: Int {
-  light         | "Light"    | 4          | 7
-  middling      | "Middling" | 5          | 9
-  heavy         | "Heavy"    | 6          | 10
+pub table Grade | side: Side | wheel_count: Int {
+  light         | 4          | 7
+  middling      | 5          | 9
+  heavy         | 6          | 10
 }
 
 // Returns the solution of a new puzzle, or none if this try didn't make a good one. One try is

@@ -4,12 +4,22 @@ import ./notation
 import ./rack { Rack }
 import ./timetable { Run, runs }
 
-pub data Logbook { current: Text = "", racks: Map<Text, Text> = Map(), delivered: List<Text> = [] }
+pub data Logbook {
+  current: Text = "",
+  racks: Map<Text, Text> = Map(),
+  delivered: List<Text> = [],
+  extra: Text = "",
+}
+
 pub Logbook is Json
 
 pub fn Logbook.current_run(self) -> Run {
+  if @current == @extra and @extra_run() is some(extra) { return extra }
   runs.first_where(run => run.id() == @current) else runs[0]
 }
+
+// Only the latest extra run is kept.
+pub fn Logbook.extra_run(self) -> Run? { timetable.extra_run(try notation.parse(@extra)) }
 
 // Saved text could be anything, so it's loaded a space at a time, by the rack's own rules.
 pub fn Logbook.rack_for(self, run: Run) -> Rack {
@@ -27,6 +37,11 @@ pub fn Logbook.run_after(self, run: Run) -> Run? {
 
 // A run stays delivered if its rack is emptied for another try.
 pub fn Logbook.record(edit self, run: Run, rack: Rack) {
+  if run.number() is none {
+    _ = @racks.swap_remove(@extra)
+    @extra = run.id()
+  }
+
   @current = run.id()
   @racks[run.id()] = notation.write(rack.spaces)
   if rack.is_solved() and not @is_delivered(run) { @delivered.push(run.id()) }

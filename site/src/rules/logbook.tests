@@ -16,3 +16,12 @@ test "the next run passes over those that are delivered, and goes round" {
   expect book.run_after(runs[10]) == runs[1]
   expect Logbook { delivered: runs.map(Run.id) }.run_after(runs[3]) is none
 }
+
+test "a new extra run replaces the last one" {
+  var book = Logbook {}
+  for load in ["1 . . / . 2 . / . . 3", "3 . . / . 2 . / . . 1"] {
+    extra = timetable.extra_run(spaces(load)) else panic("it has a plan")
+    book.record(extra, Rack(extra.plan))
+    expect book.current_run() == extra and book.racks.size == 1
+  }
+}

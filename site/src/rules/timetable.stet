@@ -73,6 +73,12 @@ pub const runs: List<Run> = [
   ),
 ]
 
+// A run that isn't in the timetable.
+pub fn extra_run(answer: [Space]) -> Run? {
+  tip = "This plan is fresh from the dairy. It has just one solution, and needs no guessing."
+  Run { title: "Extra run", tip, plan: try Plan.for_load(answer), answer }
+}
+
 // A run is known by its load, so that a saved rack is never matched with some other plan.
 pub fn Run.id(self) -> Text { notation.write(@answer) }
 

@@ -2,21 +2,28 @@
 import icons { Icon }
 import ../game
 import ../rules/timetable { Run, runs }
+import ./extras { Extras }
 import ./notice { Notice }
 
 pub view Departures(on.close) {
+  fn choose(run: Run) {
+    game.open(run)
+    on.close()
+  }
+
   <Notice title="Timetable" on.close={on.close()}>
     <p class="muted">"{game.logbook.delivered_runs().size} of {runs.size} runs delivered"</p>
     <div class="tickets">
       for index, run in runs key index {
-        <Ticket
-          number={index + 1}
-          run={run}
-          on.choose={
-            game.open(run)
-            on.close()
-          }
-        />
+        <Ticket number={index + 1} run={run} on.choose={choose(run)}/>
+      }
+    </div>
+    <h3>"Extra runs"</h3>
+    <p class="muted">"The dairy never runs out. A new extra run replaces the last one."</p>
+    <div class="row">
+      <Extras on.open={on.close()}/>
+      if game.logbook.extra_run() is some(extra) and extra != game.run {
+        <button class="ghost" on.click={choose(extra)}>"Back to my extra run"</button>
       }
     </div>
   </Notice>

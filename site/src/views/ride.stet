@@ -3,6 +3,7 @@ import icons { Icon }
 import ../game
 import ../journey
 import ../rules/timetable { runs }
+import ./extras { Extras }
 import ./rack_picture { RackPicture }
 import ./tram { Hanger }
 import ./valley { Layer, Valley, drop, ease, ground, span }
@@ -92,11 +93,13 @@ view Arrival() {
     <p class="muted">"{game.logbook.delivered_runs().size} of {runs.size} runs delivered"</p>
     <div class="row">
       <button class="ghost" on.click={journey.return_to_dairy()}>"See the rack"</button>
-      if game.logbook.run_after(game.run) is some(next) {
+      if game.run.number() is not none and game.logbook.run_after(game.run) is some(next) {
         <button class="primary" autofocus on.click={game.open(next)}>
           "Next: {next.title}"
           <Icon name={icons.arrow_right}/>
         </button>
+      } else {
+        <Extras/>
       }
     </div>
   </section>

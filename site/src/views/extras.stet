@@ -1,0 +1,30 @@
+// The buttons that make a new puzzle. The search stops if they leave the screen.
+import random
+import ../game
+import ../rules/generator { Grade }
+import ../rules/timetable
+
+pub view Extras(on.open) {
+  var wanted: Grade? = none
+
+  task search {
+    restart on @wanted
+
+    grade = @wanted else return
+    var rng = random.new(Random.bytes(8).load_le64(0))
+    loop {
+      _ = await Window.next_frame()
+      load = generator.try_once(grade, edit rng) else continue
+      game.open(timetable.extra_run(load) else panic("a generated load has a plan"))
+      return on.open()
+    }
+  }
+
+  <div class="row extras">
+    for grade in Grade.all {
+      <button aria-busy={@wanted == grade} on.click={@wanted = grade}>
+        "New {grade.side} × {grade.side}"
+      </button>
+    }
+  </div>
+}
