@@ -37,8 +37,8 @@
   background: linear-gradient(light-dark(#9fd2f0, #101936), light-dark(#f4f3df, #5a4a78) 65%);
 }
 
-.axis-row { --mark: var(--row-mark); }
-.axis-column { --mark: var(--column-mark); }
+.axis-row { --mark: var(--row-mark); --mark-on-paper: light-dark(var(--mark), #f2897e); }
+.axis-column { --mark: var(--column-mark); --mark-on-paper: light-dark(var(--mark), #86b8ec); }
 
 .paper {
   padding: 1rem 1.25rem;

@@ -1,5 +1,5 @@
 import test_tabs { css, open_tab }
-import ./player { load, place, rack_of, space }
+import ./player { figures, load, place, rack_of, space }
 
 with test_tabs
 
@@ -100,4 +100,12 @@ test "Escape lets go of a wheel" {
   tab.press("escape")
   tab.click(space(0))
   expect rack_of(tab) == "x . . / . . . / . . ."
+}
+
+test "the help has an example that balances" {
+  tab = open_tab("/")
+  tab.click("How to play")
+  expect figures(tab, "dialog .sum") == ["1 × 4/3 = 4/3", "2 × 2/3 = 4/3"]
+  tab.click("Close")
+  expect tab.count(css("dialog")) == 0
 }

@@ -2,9 +2,11 @@
 import icons { Icon }
 import ../game
 import ./departures { Departures }
+import ./help { Help }
 
 pub view Masthead() {
   var shows_timetable = false
+  var shows_help = false
 
   <header>
     <h1>"Cheese on the Valley Tram"</h1>
@@ -18,6 +20,15 @@ pub view Masthead() {
       <strong class.wide-only={game.run.number() is not none}>{game.run.title}</strong>
       <Icon name={icons.chevron_down}/>
     </button>
+    <button
+      class="icon"
+      aria-label="How to play"
+      data-tip="How to play"
+      on.click={@shows_help = true}
+    >
+      <Icon name={icons.circle_question_mark}/>
+    </button>
   </header>
+  if @shows_help { <Help on.close={@shows_help = false}/> }
   if @shows_timetable { <Departures on.close={@shows_timetable = false}/> }
 }

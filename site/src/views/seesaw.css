@@ -1,13 +1,11 @@
-.seesaw { --accent: light-dark(var(--mark), color-mix(in srgb, var(--mark) 55%, #fff)); }
-
 header { display: flex; align-items: center; justify-content: space-between; gap: 0.5rem; min-height: 2.2rem; }
-h2 { margin: 0; color: var(--accent); font-size: 1.35rem; }
+h2 { margin: 0; color: var(--mark-on-paper); font-size: 1.35rem; }
 .aim { color: var(--foreground); font: 500 1rem var(--font-sans); }
 .so-far { font-size: 0.85rem; white-space: nowrap; }
 
-.seesaw > svg { display: block; width: 100%; overflow: visible; }
+.scales { display: block; width: 100%; overflow: visible; }
 .ground { fill: #8fb56a; }
-.pivot { fill: var(--accent); stroke: var(--accent); stroke-width: 4; stroke-linejoin: round; }
+.pivot { fill: var(--mark-on-paper); stroke: var(--mark-on-paper); stroke-width: 4; stroke-linejoin: round; }
 
 .plank {
   transition: rotate 0.7s var(--swing);
@@ -42,7 +40,7 @@ text { fill: var(--cream); font: 700 15px var(--font-sans); text-anchor: middle;
 }
 
 .pulls small { font-size: 0.7rem; letter-spacing: 0.07em; text-transform: uppercase; }
-.is-lower { box-shadow: inset 0 -3px var(--accent); }
+.is-lower { box-shadow: inset 0 -3px var(--mark-on-paper); }
 .sum { margin: 0; font-size: 1.1rem; line-height: 2.1rem; }
 .sum span { white-space: nowrap; }
 

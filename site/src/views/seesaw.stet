@@ -22,16 +22,7 @@ pub view Seesaw() {
       <h2>"{line.title()} " <span class="aim">"must balance at " <Mixed value={mark}/></span></h2>
       <span class="muted so-far">"{total_weight(spaces)} kg on it"</span>
     </header>
-    <Plank key={line.name()} spaces={spaces} mark={mark}/>
-    <ol class="distances" aria-label="Each space's distance from the mark">
-      for index in 0..spaces.size { <li><Stacked value={leverage.distance(index, mark)}/></li> }
-    </ol>
-    <p class="muted caption" aria-hidden="true">"distance from the mark"</p>
-    <div class="working">
-      for end in End.all {
-        <Pulls spaces={spaces} mark={mark} axis={line.axis} end={end}/>
-      }
-    </div>
+    <Weighing key={line.name()} spaces={spaces} mark={mark} axis={line.axis}/>
     <p class="verdict is-{verdict.name}" role="status">
       <VerdictIcon verdict={verdict}/>
       {explain(verdict)}
@@ -39,11 +30,24 @@ pub view Seesaw() {
   </section>
 }
 
+pub view Weighing(spaces: [Space], mark: Fraction, axis: Axis) {
+  <Plank spaces={spaces} mark={mark}/>
+  <ol class="distances" aria-label="Each space's distance from the mark">
+    for index in 0..spaces.size { <li><Stacked value={leverage.distance(index, mark)}/></li> }
+  </ol>
+  <p class="muted caption" aria-hidden="true">"distance from the mark"</p>
+  <div class="working">
+    for end in End.all {
+      <Pulls spaces={spaces} mark={mark} axis={axis} end={end}/>
+    }
+  </div>
+}
+
 view Plank(spaces: [Space], mark: Fraction) {
   spacing = plank_length / F64(spaces.size)
   pivot = (mark.approximate() - 0.5) * spacing
 
-  <svg viewBox="0 -112 {plank_length} 170" aria-hidden="true">
+  <svg class="scales" viewBox="0 -112 {plank_length} 170" aria-hidden="true">
     <rect class="ground" y="52" width={plank_length} height="5" rx="2.5"/>
     <g
       class="plank"
