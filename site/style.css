@@ -28,6 +28,8 @@
   :root { --beside-rack: 40rem; }
 }
 
+h2, h3 { font-family: var(--font-heading); font-weight: 700; }
+
 .scene {
   position: fixed;
   inset: 0;

@@ -9,17 +9,22 @@
 main {
   display: grid;
   grid-template-columns: minmax(0, max(var(--rack-size) + 12rem, 36rem)) 27rem;
-  place-content: center;
+  place-content: start center;
   align-items: start;
   gap: 1rem 2rem;
-  padding: 0 1.5rem 1rem;
+
+  /* The tram is centered by its own height, so that a long hint doesn't move it. */
+  padding: max(0.6rem, (100dvh - var(--rack-size) - 24rem) / 2) 1.5rem 1rem;
 }
 
 .station { display: grid; grid-template-columns: 100%; justify-items: center; gap: 1rem; user-select: none; }
-aside { display: grid; grid-template-columns: 100%; gap: 0.75rem; padding-top: 1.5rem; }
+aside { display: grid; grid-template-columns: 100%; gap: 0.75rem; padding-top: 0.25rem; }
 
 @media (width < 62rem) {
-  main { grid-template-columns: minmax(0, 36rem); align-content: start; padding-inline: 0.5rem; }
+  main { grid-template-columns: minmax(0, 36rem); padding: 0.3rem 0.5rem 1rem; }
   .station { gap: 0.6rem; }
   aside { padding-top: 0; }
+
+  /* A hint comes straight after its button, and stays near the rack. */
+  aside :global(.tools), aside :global(.advice:has(button)) { order: -1; }
 }

@@ -1,5 +1,5 @@
 import test_tabs { css, open_tab }
-import ./player { figures, load, place, rack_of, space }
+import ./player { choose_run, figures, load, place, rack_of, space }
 
 with test_tabs
 
@@ -108,4 +108,21 @@ test "the help has an example that balances" {
   expect figures(tab, "dialog .sum") == ["1 × 4/3 = 4/3", "2 × 2/3 = 4/3"]
   tab.click("Close")
   expect tab.count(css("dialog")) == 0
+}
+
+test "the largest rack and its dock fit a phone and a laptop" {
+  tab = open_tab("/")
+  (width, height) = each((360, 700), (1000, 700), (1280, 800))
+  tab.resize(width, height)
+  choose_run(tab, 12)
+  for part in [".cabin", ".dock"] {
+    box = tab.bounding_box(css(part))
+    expect box.x >= 0.0 and box.x + box.width <= F64(width) and box.y + box.height <= F64(height)
+    expect not box.overlaps(tab.bounding_box(css(".seesaw")))
+  }
+}
+
+test "random play never breaks the page" {
+  set_time_limit(120s)
+  open_tab("/").run_random_steps(80)
 }

@@ -14,7 +14,7 @@ pub const runs: List<Run> = [
   scheduled(
     "First Milk",
     "2 1 . / . 3 . / . . 4",
-    "Load every wheel so that each row and column balances on its triangle. A wheel twice as far from it pulls twice as hard. Press the tag at the end of a line to see it tip.",
+    "Drag a wheel into the rack. Twice as far from the triangle, it pulls twice as hard. Press the tag at the end of a line to see it tip.",
   ),
   scheduled(
     "Morning Curd",

@@ -16,7 +16,7 @@
 
 .ticket:hover { border-color: var(--tram-red); }
 .ticket[aria-current="true"] { box-shadow: 0 0 0 2px var(--foreground); }
-.ticket strong { padding-top: 0.55rem; font: 700 0.98rem/1.2 var(--font-heading); }
+.ticket strong { padding: 0.55rem 0.4rem 0 0; font: 700 0.98rem/1.2 var(--font-heading); }
 .ticket small { padding-bottom: 0.5rem; color: var(--muted-foreground); }
 
 .stub {

@@ -50,6 +50,14 @@
 @media (width < 34rem) {
   .wheels { flex-wrap: wrap; }
   .place { flex-basis: 3.2rem; }
-  .wheels:has(> :nth-child(8)) { max-width: 17rem; margin-inline: auto; }
+
+  /* A long list takes two rows, and the upper one gets a shelf. */
+  .wheels:has(> :nth-child(8)) {
+    max-width: 17rem;
+    margin-inline: auto;
+    row-gap: 0.2rem;
+    background: linear-gradient(var(--wood) 0 0) 0 2.15rem / 100% 0.4rem no-repeat;
+  }
+
   .prompt { font-size: 0.8rem; }
 }

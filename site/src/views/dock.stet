@@ -36,6 +36,10 @@ view DockPlace(weight: Weight) {
 
 fn prompt() -> Text {
   if game.held is some(weight) { return "Now pick a space for the {weight} kg wheel." }
+  if game.rack.is_untouched() {
+    return "Load every wheel, so that each line balances on its triangle."
+  }
+
   if game.rack.is_solved() { return "Loaded to plan. Every line balances." }
   if game.rack.spare().is_empty() { return "Every wheel is in, but not every line balances." }
   "Pick a wheel, or press a space to cross it out."

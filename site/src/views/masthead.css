@@ -1,5 +1,19 @@
 header { display: flex; align-items: center; gap: 0.5rem; padding: 0.7rem 1.5rem 0; }
-h1 { margin: 0 auto 0 0; color: light-dark(#1d3a52, var(--cream)); font-size: clamp(1.05rem, 4vw, 1.75rem); line-height: 1.1; }
+
+/* The title is an enamel station sign, which the cable passes behind. */
+h1 {
+  margin: 0 auto 0 0;
+  padding: 0.3em 0.7em;
+  border: 2px solid #fff;
+  border-radius: 0.45rem;
+  background: #1d4270;
+  box-shadow: 0 0 0 2px #1d4270;
+  color: #fff;
+  font-size: clamp(0.85rem, 3.7vw, 1.4rem);
+  letter-spacing: 0.01em;
+  line-height: 1.1;
+}
+
 button { flex: none; border-color: transparent; background: light-dark(#fffcf3, #26242b); }
 
 @media (width < 62rem) {

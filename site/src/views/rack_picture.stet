@@ -28,7 +28,9 @@ pub view RackPicture(rack: Rack, tipped: Line? = none) {
   if tipped is some(line) {
     <TippedLine key={line.name()} rack={rack} line={line}/>
   }
-  for line in rack.plan.lines() key line { <Mark line={line} mark={rack.plan.mark(line)}/> }
+  for line in rack.plan.lines() key line {
+    <Mark line={line} mark={rack.plan.mark(line)} side={side}/>
+  }
 }
 
 view TippedLine(rack: Rack, line: Line) {
@@ -90,14 +92,16 @@ view Shelved(spot: Int, side: Int, space: Space) {
   </g>
 }
 
-view Mark(line: Line, mark: Fraction) {
+view Mark(line: Line, mark: Fraction, side: Int) {
+  // A larger rack is drawn smaller, so its marks grow to stay easy to see.
+  half_width = 4 + 3 * side / 2
   tip = pivot(line, mark)
   turn = if line.axis == :row { 0 } else { 90 }
 
   <path
     class="mark axis-{line.axis.name}"
     transform="translate({tip.x.to_fixed(1)} {tip.y.to_fixed(1)}) rotate({turn})"
-    d="M0 0 9 14H-9z"
+    d="M0 0 {half_width} {half_width + 6}H{-half_width}z"
   />
 }
 

@@ -66,7 +66,6 @@
 
 .seal {
   position: absolute;
-  inset: -0.6rem -0.5rem auto auto;
   z-index: 1;
   display: grid;
   place-content: center;
@@ -77,6 +76,8 @@
   color: #fff;
 }
 
+.row-tags .seal { top: calc(50% - 0.625rem); right: -0.85rem; }
+.column-tags .seal { left: calc(50% - 0.625rem); bottom: -0.95rem; }
 .seal :global(svg) { width: 0.75rem; height: 0.75rem; stroke-width: 3.5; }
 .is-balanced .seal { background: var(--level); }
 .is-blocked .seal { background: #b86e00; }

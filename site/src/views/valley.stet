@@ -18,7 +18,7 @@ const village = [3520.0, 3670.0, 4450.0, 4590.0]
 
 // Each cow's place across, and how far below the skyline it stands.
 const cows = [
-  (110.0, 130.0), (60.0, 230.0), (1500.0, 95.0), (1640.0, 90.0), (3480.0, 130.0), (4520.0, 150.0),
+  (110.0, 130.0), (60.0, 230.0), (1500.0, 95.0), (1370.0, 120.0), (3480.0, 130.0), (4520.0, 150.0),
 ]
 
 pub view Valley(progress: F64) {
