@@ -7,12 +7,12 @@
   --radius: 0.7rem;
   --swing: cubic-bezier(0.3, 1.7, 0.5, 1);
 
-  /* The tram and its load are the same by day and by night. */
+  /* The cabin and its load are the same by day and by night. */
   --tram-red: #c23b2e;
   --tram-shade: #8f271e;
   --cream: #fff6df;
   --ink: #3a2616;
-  --iron: #39424d;
+  --iron: light-dark(#39424d, #7d879b);
   --wood: #b98248;
   --wood-dark: #7d5230;
   --row-mark: #c2362a;

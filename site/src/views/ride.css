@@ -1,7 +1,7 @@
 .ride { display: grid; place-content: end center; padding: 1rem 1rem 3dvh; }
 .scene { animation: appear 0.6s; }
 
-.cable, .pylon path { fill: none; stroke: light-dark(var(--iron), #0d1220); stroke-width: 4; stroke-linejoin: round; }
+.cable, .pylon path { fill: none; stroke: var(--iron); stroke-width: 4; stroke-linejoin: round; }
 .pylon .bracing { stroke-width: 2; }
 .pylon circle { fill: var(--tram-red); stroke: var(--iron); stroke-width: 4; }
 .trestle { fill: none; stroke: var(--wood-dark); stroke-width: 8; stroke-linecap: round; }

@@ -77,7 +77,7 @@
 }
 
 .row-tags .seal { top: calc(50% - 0.625rem); right: -0.85rem; }
-.column-tags .seal { left: calc(50% - 0.625rem); bottom: -0.95rem; }
+.column-tags .seal { left: calc(50% - 0.625rem); bottom: -1.15rem; }
 .seal :global(svg) { width: 0.75rem; height: 0.75rem; stroke-width: 3.5; }
 .is-balanced .seal { background: var(--level); }
 .is-blocked .seal { background: #b86e00; }

@@ -22,7 +22,7 @@ const cows = [
 ]
 
 pub view Valley(progress: F64) {
-  <circle class="sun" cx="1010" cy="120" r="54"/>
+  <circle class="sun" cx="1400" cy="215" r="54"/>
   <Layer shift={progress * 0.06}><Summits/></Layer>
   <Layer shift={progress * 0.26}><Foothills/></Layer>
   <Layer shift={progress}><Meadow/></Layer>
