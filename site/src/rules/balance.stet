@@ -65,3 +65,35 @@ pub proof fn only_weights_matter(a: [Space], b: [Space]) {
 
   if a.size > 0 { only_weights_matter(a[..a.size - 1], b[..b.size - 1]) }
 }
+
+// Whether the line is already down at its far end, with every space from the index `from` on lying
+// beyond the mark. More weight in those spaces can't balance it, so a search can stop.
+pub fn is_past_saving(spaces: [Space], mark: Fraction, from: Size) -> Bool {
+  (from + 1) * mark.denominator >= mark.numerator and torque(spaces, mark) > 0
+}
+
+pub spec fn exact_torque(spaces: [Space], mark: Fraction) -> Int {
+  exact_moment(spaces) * mark.denominator - spaces.sum(space => space.weight()) * mark.numerator
+}
+
+pub proof fn weight_beyond_the_mark_tips_it_further(
+  after: [Space],
+  before: [Space],
+  mark: Fraction,
+  from: Size,
+) {
+  require after.size == before.size and (from + 1) * mark.denominator >= mark.numerator
+  require every i in 0..after.size {
+    after[i] == before[i] or (i >= from and after[i].weight() >= before[i].weight())
+  }
+
+  claim exact_torque(after, mark) >= exact_torque(before, mark)
+
+  if after.size > 0 {
+    last = after.size - 1
+    weight_beyond_the_mark_tips_it_further(after[..last], before[..last], mark, from)
+    prove (after[last].weight() - before[last].weight())
+        * (after.size * mark.denominator - mark.numerator)
+      >= 0
+  }
+}

@@ -66,6 +66,7 @@ pub fn Rack.along(self, line: Line) -> List<Space> { line.spaces_in(@spaces, @pl
 
 pub fn Rack.verdict(self, line: Line) -> Verdict {
   require line.index < @plan.side
+  claim (result == :balanced) == balances(@along(line), @plan.mark(line))
   claim (result == :impossible) == every filled: List<Space> {
     not (is_placement(filled, @along(line), @spare()) and balances(filled, @plan.mark(line)))
   }

@@ -1,6 +1,6 @@
 // Whether a line is at its mark, and if it isn't, whether the remaining wheels could bring it
 // there.
-import ./balance { Space, Weight, balances, is_balanced }
+import ./balance { Space, Weight, balances, is_balanced, is_past_saving }
 import ./fraction { Fraction }
 
 // A cross is only the player's note, and a wheel can be put over it. So a line that needs one of
@@ -77,6 +77,18 @@ fn search(
 
   if from >= spaces.size {
     return if is_balanced(spaces, mark) { copy spaces } else { none }
+  }
+
+  if is_past_saving(spaces, mark, from) {
+    prove every filled: List<Space> {
+      if is_sought(filled, spaces, mark, spare, from, covers_crosses) {
+        balance.exact_torque(filled, mark) > 0
+      }
+    } by {
+      balance.weight_beyond_the_mark_tips_it_further(filled, spaces, mark, from)
+    }
+
+    return none
   }
 
   if search(spaces, mark, spare, from + 1, covers_crosses) is some(found) { return found }

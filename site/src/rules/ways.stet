@@ -1,6 +1,6 @@
 // The ways to finish one line, found as a player would: first what it can weigh, and then which
 // wheels could go where. Unlike a verdict, this trusts the crosses and looks at the other lines.
-import ./balance { Space, Weight, is_balanced, total_weight }
+import ./balance { Space, Weight, is_balanced, is_past_saving, total_weight }
 import ./fraction { Fraction }
 import ./plan { Line }
 import ./rack { Rack }
@@ -56,6 +56,7 @@ fn collect(goal: Goal, edit spaces: List<Space>, edit found: List<List<Space>>) 
     return
   }
 
+  if is_past_saving(spaces, goal.mark, step) { return }
   spaces[step] = :crossed
   collect(goal, edit spaces, edit found)
   for weight in goal.spare {
