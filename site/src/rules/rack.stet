@@ -107,8 +107,6 @@ pub proof fn the_way_to_a_solution_is_never_impossible(rack: Rack, solution: Rac
   spare = rack.spare()
   placed = range_list(0, side)
     .map(step => if filled[step] is :wheel(_) { filled[step] } else { spaces[step] })
-  prove every step in 0..side { placed[step].weight() == filled[step].weight() }
   only_weights_matter(placed, filled)
-  prove balances(placed, rack.plan.mark(line))
   prove is_placement(placed, spaces, spare)
 }
