@@ -56,3 +56,26 @@ test "hints alone finish the hardest run" {
 
   expect tab.count(css(".tag.is-balanced")) == 12
 }
+
+test "a hint lists every way, and says which line each of the others spoils" {
+  tab = open_tab("/")
+  choose_run(tab, 12)
+  for button in ["Hint", "Show me", "Fill it in", "Hint"] { tab.click(button) }
+
+  // The columns' denominators add up to 42, so one more 11 would fit into the 55 kg.
+  expect tab.is_visible("Look at column 4")
+  expect tab.has_text(
+    css(".advice p"),
+    "a multiple of 11 kg. The other columns leave it 11 or 22 kg of the 55.",
+  )
+  tab.click("Show me")
+
+  // Each of these weighs 11 and has a moment of 16.
+  expect tab.texts(css(".strip span")).chunks(6).map(way => way.join(" "))
+    == ["6 5 × × × ×", "7 3 1 × × ×", "8 1 2 × × ×", "8 2 × 1 × ×", "10 × × × × 1"]
+  expect tab.texts(css(".is-ruled-out small")) == List.filled(4, "spoils row 1")
+  expect tab.has_text(
+    css(".advice p"),
+    "So the 6 goes in space 1, the 5 goes in space 2 and spaces 3, 4 and 6 stay empty.",
+  )
+}

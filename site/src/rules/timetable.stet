@@ -19,7 +19,7 @@ pub const runs: List<Run> = [
   scheduled(
     "Morning Curd",
     "1 . 2 / . 3 . / . 4 5",
-    "A mark at the very end of a line means a lone wheel, right on it. Cross out the rest of that line.",
+    "A mark on the first or last space means a lone wheel, right on it. Cross out the rest of that line.",
   ),
   scheduled(
     "Cowbell Local",
