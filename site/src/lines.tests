@@ -72,3 +72,21 @@ test "a column lies on the seesaw with its top at the left" {
   place(tab, 2, 7)
   expect tab.is_visible("Impossible: no placement of the remaining wheels brings it to its mark.")
 }
+
+test "the positions, the ends and the pivots are labeled and drawn where they belong" {
+  tab = open_tab("/")
+  place(tab, 3, 4)
+  expect tab.texts(css(".positions span")) == ["1", "2", "3", "1", "2", "3"]
+  expect tab.texts(css(".pulls small")).map(text => text.lower_ascii())
+    == ["left pull", "right pull"]
+  tab.click(css("#tag-column-2"))
+  expect tab.texts(css(".pulls small")).map(text => text.lower_ascii())
+    == ["top pull", "bottom pull"]
+
+  // The plank is 500 long, so its middle space is at 250, and a mark of 1 3/4 is at 208.3.
+  expect (tab.attribute(css(".plank > g:has(.cheese)"), "transform") else "").starts_with(
+    "translate(250"
+  )
+  expect (tab.attribute(css(".plank"), "style") else "").contains("transform-origin: 208.3")
+  expect (tab.attribute(css(".tipped"), "style") else "").contains("transform-origin: 112px 125px")
+}

@@ -1,7 +1,7 @@
 // A rack as the player has loaded it so far.
 import ./balance { Space, Weight, balances, is_balanced, only_weights_matter }
 import ./plan { Line, Plan }
-import ./verdict { Verdict, is_placement, judge }
+import ./verdict { Verdict, is_placement, judge, keeps_crosses }
 
 pub type Rack { pub readonly plan: Plan, pub readonly spaces: List<Space> }
   claim @spaces.size == @plan.side * @plan.side
@@ -69,6 +69,12 @@ pub fn Rack.verdict(self, line: Line) -> Verdict {
   claim (result == :balanced) == balances(@along(line), @plan.mark(line))
   claim (result == :impossible) == every filled: List<Space> {
     not (is_placement(filled, @along(line), @spare()) and balances(filled, @plan.mark(line)))
+  }
+
+  claim (result is :blocked | :impossible) == every filled: List<Space> {
+    not (is_placement(filled, @along(line), @spare())
+      and keeps_crosses(filled, @along(line))
+      and balances(filled, @plan.mark(line)))
   }
 
   judge(@along(line), @plan.mark(line), @spare())
