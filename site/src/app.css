@@ -25,6 +25,9 @@ aside { display: grid; grid-template-columns: 100%; gap: 0.75rem; padding-top: 0
   .station { gap: 0.6rem; }
   aside { padding-top: 0; }
 
+  /* The cows would stand among the wheels on the dock. */
+  .scene :global(.cow) { display: none; }
+
   /* A hint comes straight after its button, and stays near the rack. */
   aside :global(.tools), aside :global(.advice:has(button)) { order: -1; }
 }

@@ -89,7 +89,10 @@ test "an extra run is made, kept, and followed by the offer of another" {
   }
 
   wait(2s)
+  expect tab.texts(css(".arrival p")) == ["28 kg of cheese came down without a wobble."]
+  tab.click(css("#timetable"))
   expect tab.is_visible("0 of 12 runs delivered")
+  tab.click("Close")
   tab.click("New 5 × 5")
   expect becomes_true(10s, () => tab.is_visible("9 wheels · 45 kg"))
 }

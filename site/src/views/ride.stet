@@ -87,13 +87,17 @@ view Cabin() {
 }
 
 view Arrival() {
+  is_scheduled = game.run.number() is not none
+
   <section class="paper arrival" aria-label="Arrival">
     <h2>"Delivered!"</h2>
     <p>"{game.plan.whole_load()} kg of cheese came down without a wobble."</p>
-    <p class="muted">"{game.logbook.delivered_runs().size} of {runs.size} runs delivered"</p>
+    if is_scheduled {
+      <p class="muted">"{game.logbook.delivered_runs().size} of {runs.size} runs delivered"</p>
+    }
     <div class="row">
       <button class="ghost" on.click={journey.return_to_dairy()}>"See the rack"</button>
-      if game.run.number() is not none and game.logbook.run_after(game.run) is some(next) {
+      if is_scheduled and game.logbook.run_after(game.run) is some(next) {
         <button class="primary" autofocus on.click={game.open(next)}>
           "Next: {next.title}"
           <Icon name={icons.arrow_right}/>

@@ -44,7 +44,7 @@ pub view Church(x: F64, y: F64) {
 }
 
 pub view Cow(x: F64, y: F64) {
-  <g transform="translate({x} {y})">
+  <g class="cow" transform="translate({x} {y})">
     <path class="legs" d="M-22 0v-20M-12 0v-20M14 0v-20M23 0v-20M-29-38q-8 6-7 18"/>
     <rect class="plaster" x="-30" y="-46" width="60" height="32" rx="12"/>
     <path class="timber" d="M-18-46h22q2 18-12 17t-10-17zM8-14q-2-16 10-15t6 13z"/>
