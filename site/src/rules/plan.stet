@@ -50,20 +50,47 @@ fn weights_in(load: [Space]) -> List<Weight> { load.filter_map(space => Weight.o
 
 // The spot that's `step` spaces along this line.
 pub fn Line.spot(self, step: Int, side: Side) -> Int {
+  require @index < side and 0 <= step < side
+  claim 0 <= result < side * side
+
+  // A spot's quotient is its row, and its remainder is its column.
+  claim if @axis == :row { result / side == @index and result % side == step }
+  claim if @axis == :column { result / side == step and result % side == @index }
+
   match @axis {
     :row => @index * side + step
     :column => step * side + @index
   }
 }
 
+// A row is `side` spaces running, from left to right.
+pub spec fn row_of(load: [Space], side: Side, index: Int) -> [Space] {
+  require 0 <= index < side and load.size == side * side
+
+  load[index * side..(index + 1) * side]
+}
+
+// A column has the same space of each row, from top to bottom.
+pub spec fn column_of(load: [Space], side: Side, index: Int) -> [Space] {
+  require 0 <= index < side and load.size == side * side
+
+  range_list(0, side).map(row => row_of(load, side, row)[index])
+}
+
 pub fn Line.spaces_in(self, load: [Space], side: Side) -> List<Space> {
   require @index < side and load.size == side * side
   claim result.size == side and every step in 0..side { result[step] == load[@spot(step, side)] }
+  claim if @axis == :row { result == row_of(load, side, @index) }
+  claim if @axis == :column { result == column_of(load, side, @index) }
 
   List.filled_by(side, step => load[@spot(step, side)])
 }
 
 pub fn Plan.mark(self, line: Line) -> Fraction {
+  require line.index < @side
+  claim if line.axis == :row { result == @row_marks[line.index] }
+  claim if line.axis == :column { result == @column_marks[line.index] }
+
   match line.axis {
     :row => @row_marks[line.index]
     :column => @column_marks[line.index]
@@ -71,6 +98,9 @@ pub fn Plan.mark(self, line: Line) -> Fraction {
 }
 
 pub fn Plan.lines_of(self, axis: Axis) -> List<Line> {
+  claim result.size == @side
+  claim every index, line in result { line.axis == axis and line.index == index }
+
   List.filled_by(@side, index => Line { axis, index })
 }
 
@@ -81,6 +111,12 @@ pub fn Plan.lines(self) -> List<Line> {
 }
 
 pub fn Plan.line_through(self, spot: Size, axis: Axis) -> Line {
+  require spot < @side * @side
+  claim result.axis == axis and result.index < @side
+  claim any step in 0..@side { result.spot(step, @side) == spot }
+
+  prove Line { axis: :row, index: spot / @side }.spot(spot % @side, @side) == spot
+  prove Line { axis: :column, index: spot % @side }.spot(spot / @side, @side) == spot
   Line { axis, index: if axis == :row { spot / @side } else { spot % @side } }
 }
 

@@ -1,6 +1,6 @@
 // A rack as the player has loaded it so far.
 import ./balance { Space, Weight, balances, is_balanced, only_weights_matter }
-import ./plan { Line, Plan }
+import ./plan { Line, Plan, column_of, row_of }
 import ./verdict { Verdict, is_placement, judge, keeps_crosses }
 
 pub type Rack { pub readonly plan: Plan, pub readonly spaces: List<Space> }
@@ -62,7 +62,11 @@ pub fn Rack.without_crosses(self) -> Rack {
   Rack.loaded(@plan, @spaces.map(space => if space == :crossed { Space.open } else { space }))
 }
 
-pub fn Rack.along(self, line: Line) -> List<Space> { line.spaces_in(@spaces, @plan.side) }
+pub fn Rack.along(self, line: Line) -> List<Space> {
+  require line.index < @plan.side
+
+  line.spaces_in(@spaces, @plan.side)
+}
 
 pub fn Rack.verdict(self, line: Line) -> Verdict {
   require line.index < @plan.side
@@ -89,6 +93,17 @@ pub fn Rack.is_solved(self) -> Bool {
 
   @plan.wheels.all(weight => @spaces.has(:wheel(weight)))
     and @plan.lines().all(line => is_balanced(@along(line), @plan.mark(line)))
+}
+
+// What it takes to finish, said without the code that finds a line's spaces and its mark.
+pub proof fn each_row_and_column_meets_its_own_mark(rack: Rack) {
+  spec side = rack.plan.side
+  claim rack.is_solved()
+    == ((every weight in rack.plan.wheels { rack.spaces.has(:wheel(weight)) })
+      and every index in 0..side {
+        balances(row_of(rack.spaces, side, index), rack.plan.row_marks[index])
+          and balances(column_of(rack.spaces, side, index), rack.plan.column_marks[index])
+      })
 }
 
 // A player whose wheels are all where a solution has them is never told that a line is impossible,
