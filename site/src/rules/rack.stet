@@ -14,6 +14,8 @@ pub type Rack { pub readonly plan: Plan, pub readonly spaces: List<Space> }
   }
 
 pub fn Rack.new(plan: Plan) -> Rack {
+  claim result.plan == plan and every space in result.spaces { space == :open }
+
   Rack { plan, spaces: List.filled(plan.side * plan.side, Space.open) }
 }
 
@@ -27,6 +29,21 @@ pub fn Rack.put(edit self, spot: Size, space: Space) {
     other == spot or @spaces[other] == was or (was == space and was is :wheel(_))
   }
 
+  // Where a wheel came from is left open, unless it trades places with another.
+  spec displaced = (old @spaces)[spot]
+  claim every origin, was in old @spaces {
+    if origin != spot and was == space and was is :wheel(_) {
+      @spaces[origin] == if displaced is :wheel(_) { displaced } else { Space.open }
+    }
+  }
+
+  // A move within the rack takes no wheel from the dock, and sends none back.
+  claim if space is :wheel(_) and (old @spaces).has(space) {
+    every weight: Weight {
+      @spaces.has(:wheel(weight)) == (old @spaces).has(:wheel(weight))
+    }
+  }
+
   if not @accepts(space) { return }
   if space is :wheel(_) and @spaces.find(space) is some(origin) {
     @spaces[origin] = if @spaces[spot] is :wheel(_) { @spaces[spot] } else { :open }
@@ -36,15 +53,47 @@ pub fn Rack.put(edit self, spot: Size, space: Space) {
 }
 
 fn Rack.accepts(self, space: Space) -> Bool {
+  claim result
+    == (space is :open | :crossed or any weight in @plan.wheels { space == :wheel(weight) })
+
   if space is :wheel(weight) { @plan.wheels.has(weight) } else { true }
 }
 
 // A rack with as much of `load` as the plan allows.
 pub fn Rack.loaded(plan: Plan, load: [Space]) -> Rack {
+  claim result.plan == plan
+  claim if load.size != plan.side * plan.side {
+    every space in result.spaces { space == :open }
+  }
+
+  // All that's left out is a wheel that isn't listed, or that comes again later.
+  claim if load.size == plan.side * plan.side {
+    every spot, space in load {
+      result.spaces[spot] == if is_left_out(plan, load, spot) { Space.open } else { space }
+    }
+  }
+
   var rack = Rack(plan)
   if load.size != rack.spaces.size { return rack }
-  for spot, space in load { rack.put(spot, space) }
+  for spot, space in load {
+    invariant rack.plan == plan
+    invariant every done in 0..spot {
+      rack.spaces[done]
+        == if is_left_out(plan, load[..spot], done) { Space.open } else { load[done] }
+    }
+
+    invariant every later in spot..load.size { rack.spaces[later] == :open }
+
+    rack.put(spot, space)
+  }
+
   rack
+}
+
+pub spec fn is_left_out(plan: Plan, load: [Space], spot: Int) -> Bool {
+  load.get(spot) is some(:wheel(weight))
+    and (not plan.wheels.has(weight)
+      or any later in spot + 1..load.size { load[later] == :wheel(weight) })
 }
 
 // The wheels that are still on the dock.
@@ -59,6 +108,11 @@ pub fn Rack.spare(self) -> List<Weight> {
 pub fn Rack.is_untouched(self) -> Bool { @spaces.all(space => space == :open) }
 
 pub fn Rack.without_crosses(self) -> Rack {
+  claim result.plan == @plan
+  claim every spot, space in @spaces {
+    result.spaces[spot] == if space is :wheel(_) { space } else { Space.open }
+  }
+
   Rack.loaded(@plan, @spaces.map(space => if space == :crossed { Space.open } else { space }))
 }
 
