@@ -1,6 +1,8 @@
 // The loading plan: the size of the rack, its wheels, and a mark for each row and column.
-import ./balance { Space, Weight, balance_point }
+import ./balance { Space, Weight, balance_point, balances }
 import ./fraction { Fraction }
+
+part proofs/plan
 
 pub type Side = Int where 3 <= it <= 6
 
@@ -29,16 +31,52 @@ pub data Plan {
     and column_marks.size == side
     and every weight in wheels { wheels.count(other => other == weight) == 1 }
 
+pub spec fn has_no_wheel_twice(load: [Space]) -> Bool {
+  every spot, space in load {
+    if space is :wheel(_) {
+      every other in 0..load.size { other == spot or load[other] != space }
+    }
+  }
+}
+
+// What a solution is. This shares none of the code that finds a line's spaces or its mark.
+pub spec fn Plan.is_met_by(self, load: [Space]) -> Bool {
+  load.size == @side * @side
+    and has_no_wheel_twice(load)
+    and (every weight: Weight { load.has(:wheel(weight)) == @wheels.has(weight) })
+    and every index in 0..@side {
+      balances(row_of(load, @side, index), @row_marks[index])
+        and balances(column_of(load, @side, index), @column_marks[index])
+    }
+}
+
+pub spec fn is_fit_to_plan(load: [Space], side: Side) -> Bool {
+  load.size == side * side and has_no_wheel_twice(load) and every index in 0..side {
+    (any space in row_of(load, side, index) { space is :wheel(_) })
+      and any space in column_of(load, side, index) { space is :wheel(_) }
+  }
+}
+
 // The plan that this load meets. There's none unless the load is square, has no weight twice, and
 // has a wheel in every line.
 pub fn Plan.for_load(load: [Space]) -> Plan? {
+  claim if result is some(plan) { plan.is_met_by(load) }
+  claim if result is none {
+    every side: Side { not is_fit_to_plan(load, side) }
+  }
+
   side = try Side.of(load.size.isqrt())
   if side * side != load.size { return none }
   wheels = weights_in(load).sorted()
+  proof repeats_show_in_the_counts(load, wheels)
   if wheels.any(weight => wheels.count(other => other == weight) != 1) { return none }
 
   var row_marks = List<Fraction>(), column_marks = List<Fraction>()
   for index in 0..side {
+    invariant row_marks.size == index and column_marks.size == index
+    invariant every done, mark in row_marks { balances(row_of(load, side, done), mark) }
+    invariant every done, mark in column_marks { balances(column_of(load, side, done), mark) }
+
     row_marks.push(try balance_point(Line { axis: :row, index }.spaces_in(load, side)))
     column_marks.push(try balance_point(Line { axis: :column, index }.spaces_in(load, side)))
   }
@@ -46,7 +84,11 @@ pub fn Plan.for_load(load: [Space]) -> Plan? {
   Plan { side, wheels, row_marks, column_marks }
 }
 
-fn weights_in(load: [Space]) -> List<Weight> { load.filter_map(space => Weight.of(space.weight())) }
+fn weights_in(load: [Space]) -> List<Weight> {
+  claim every weight: Weight { result.count_of(weight) == load.count_of(:wheel(weight)) }
+
+  load.filter_map(space => Weight.of(space.weight()))
+}
 
 // The spot that's `step` spaces along this line.
 pub fn Line.spot(self, step: Int, side: Side) -> Int {

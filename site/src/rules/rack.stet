@@ -1,6 +1,6 @@
 // A rack as the player has loaded it so far.
 import ./balance { Space, Weight, balances, is_balanced, only_weights_matter }
-import ./plan { Line, Plan, column_of, row_of }
+import ./plan { Line, Plan }
 import ./verdict { Verdict, is_placement, judge, keeps_crosses }
 
 pub type Rack { pub readonly plan: Plan, pub readonly spaces: List<Space> }
@@ -140,6 +140,7 @@ pub fn Rack.verdict(self, line: Line) -> Verdict {
 
 // The empty spaces don't have to be crossed out.
 pub fn Rack.is_solved(self) -> Bool {
+  claim result == @plan.is_met_by(@spaces)
   claim result
     == ((every weight in @plan.wheels { @spaces.has(:wheel(weight)) }) and every line: Line {
       if line.index < @plan.side { balances(@along(line), @plan.mark(line)) }
@@ -147,17 +148,6 @@ pub fn Rack.is_solved(self) -> Bool {
 
   @plan.wheels.all(weight => @spaces.has(:wheel(weight)))
     and @plan.lines().all(line => is_balanced(@along(line), @plan.mark(line)))
-}
-
-// What it takes to finish, said without the code that finds a line's spaces and its mark.
-pub proof fn each_row_and_column_meets_its_own_mark(rack: Rack) {
-  spec side = rack.plan.side
-  claim rack.is_solved()
-    == ((every weight in rack.plan.wheels { rack.spaces.has(:wheel(weight)) })
-      and every index in 0..side {
-        balances(row_of(rack.spaces, side, index), rack.plan.row_marks[index])
-          and balances(column_of(rack.spaces, side, index), rack.plan.column_marks[index])
-      })
 }
 
 // A player whose wheels are all where a solution has them is never told that a line is impossible,
