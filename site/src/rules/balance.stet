@@ -49,12 +49,25 @@ pub fn is_balanced(spaces: [Space], mark: Fraction) -> Bool {
 // Where the line balances, in lowest terms.
 pub fn balance_point(spaces: [Space]) -> Fraction? {
   claim (result is none) == (total_weight(spaces) == 0)
-  claim if result is some(point) { balances(spaces, point) }
+  claim if result is some(point) { balances(spaces, point) and point.is_reduced() }
 
   weight = total_weight(spaces)
   if weight == 0 { return none }
   divisor = moment(spaces).gcd(weight)
+  proof fraction.dividing_by_the_gcd_reduces(exact_moment(spaces), weight, divisor)
   Fraction { numerator: moment(spaces) / divisor, denominator: weight / divisor }
+}
+
+// A hint says this to the player, and the search for a line's ways relies on it.
+pub proof fn a_line_weighs_a_multiple_of_its_denominator(spaces: [Space], mark: Fraction) {
+  require balances(spaces, mark) and mark.is_reduced()
+  claim spaces.sum(space => space.weight()) % mark.denominator == 0
+
+  fraction.an_equal_fraction_is_scaled_up(
+    mark,
+    exact_moment(spaces),
+    spaces.sum(space => space.weight()),
+  )
 }
 
 // A cross weighs the same as an open space.

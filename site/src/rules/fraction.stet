@@ -1,5 +1,7 @@
 // Exact fractions. They aren't reduced, so that all the figures of one line share a denominator and
 // can be compared at a glance.
+part proofs/fraction
+
 pub data Fraction { numerator: Int, denominator: Int } where numerator >= 0 and denominator >= 1
 
 pub fn Fraction.whole(self) -> Int { @numerator / @denominator }
@@ -16,6 +18,39 @@ pub fn Fraction.mixed(self) -> Text {
 
 // This rounds, so it's only for drawing.
 pub fn Fraction.approximate(self) -> F64 { F64(@numerator) / F64(@denominator) }
+
+pub spec fn share_no_factor(top: Int, bottom: Int) -> Bool {
+  every factor in 2..=bottom { top % factor != 0 or bottom % factor != 0 }
+}
+
+pub spec fn Fraction.is_reduced(self) -> Bool { share_no_factor(@numerator, @denominator) }
+
+pub proof fn dividing_by_the_gcd_reduces(top: Int, bottom: Int, gcd: Int) {
+  require top >= 0 and bottom >= 1 and gcd >= 1 and top % gcd == 0 and bottom % gcd == 0
+  require every common in 1..=bottom {
+    if top % common == 0 and bottom % common == 0 { gcd % common == 0 }
+  }
+
+  claim share_no_factor(top / gcd, bottom / gcd)
+
+  prove every factor in 2..=bottom / gcd {
+    top / gcd % factor != 0 or bottom / gcd % factor != 0
+  } by {
+    if top / gcd % factor == 0 and bottom / gcd % factor == 0 {
+      division_is_unique(top, gcd * factor, top / gcd / factor, 0)
+      division_is_unique(bottom, gcd * factor, bottom / gcd / factor, 0)
+      division_is_unique(gcd, gcd * factor, 0, gcd)
+    }
+  }
+}
+
+pub proof fn an_equal_fraction_is_scaled_up(reduced: Fraction, numerator: Int, denominator: Int) {
+  require reduced.is_reduced() and denominator >= 0
+  require numerator * reduced.denominator == denominator * reduced.numerator
+  claim denominator % reduced.denominator == 0
+
+  euclid(reduced.numerator, reduced.denominator, numerator, denominator)
+}
 
 expect Fraction { numerator: 7, denominator: 3 }.mixed() == "2 1/3"
 expect Fraction { numerator: 6, denominator: 3 }.mixed() == "2"

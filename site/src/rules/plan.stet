@@ -21,15 +21,18 @@ pub fn Line.name(self) -> Text { "{@axis.name} {@index + 1}" }
 pub fn Line.title(self) -> Text { "{@axis.label} {@index + 1}" }
 
 // A *spot* is the index of a space in the rack, counting along each row in turn.
-pub data Plan {
-  side: Side,
-  wheels: List<Weight>,
-  row_marks: List<Fraction>,
-  column_marks: List<Fraction>,
+pub type Plan {
+  pub readonly side: Side,
+  pub readonly wheels: List<Weight>,
+  pub readonly row_marks: List<Fraction>,
+  pub readonly column_marks: List<Fraction>,
 }
   where row_marks.size == side
     and column_marks.size == side
     and every weight in wheels { wheels.count(other => other == weight) == 1 }
+  // The marks are in lowest terms, so a denominator says something about its line's weight.
+  claim every mark in @row_marks { mark.is_reduced() }
+  claim every mark in @column_marks { mark.is_reduced() }
 
 pub spec fn has_no_wheel_twice(load: [Space]) -> Bool {
   every spot, space in load {
@@ -74,8 +77,13 @@ pub fn Plan.for_load(load: [Space]) -> Plan? {
   var row_marks = List<Fraction>(), column_marks = List<Fraction>()
   for index in 0..side {
     invariant row_marks.size == index and column_marks.size == index
-    invariant every done, mark in row_marks { balances(row_of(load, side, done), mark) }
-    invariant every done, mark in column_marks { balances(column_of(load, side, done), mark) }
+    invariant every done, mark in row_marks {
+      balances(row_of(load, side, done), mark) and mark.is_reduced()
+    }
+
+    invariant every done, mark in column_marks {
+      balances(column_of(load, side, done), mark) and mark.is_reduced()
+    }
 
     row_marks.push(try balance_point(Line { axis: :row, index }.spaces_in(load, side)))
     column_marks.push(try balance_point(Line { axis: :column, index }.spaces_in(load, side)))

@@ -1,5 +1,6 @@
 import ./fraction { Fraction }
 import ./notation { spaces }
+import ./plan { with_wheels }
 import ./samples { answer, sample }
 
 test "a plan has the load's wheels and balance points" {
@@ -24,7 +25,7 @@ test "a rack is solved when every wheel is in and every line balances" {
 
 test "balanced lines aren't enough while a wheel is left on the dock" {
   plan = Plan.for_load(spaces("1 . . / . 2 . / . . 3")) else panic("it has a plan")
-  rack = Rack.loaded(Plan { ..plan, wheels: [1, 2, 3, 4] }, spaces("1 . . / . 2 . / . . 3"))
+  rack = Rack.loaded(with_wheels(plan, [1, 2, 3, 4]), spaces("1 . . / . 2 . / . . 3"))
   expect rack.plan.lines().all(line => rack.verdict(line) == :balanced)
   expect not rack.is_solved()
 }
