@@ -70,6 +70,13 @@ pub proof fn a_line_weighs_a_multiple_of_its_denominator(spaces: [Space], mark: 
   )
 }
 
+// Each wheel is where `finished` has it, and each cross is on a space that `finished` leaves empty.
+pub spec fn agrees(spaces: [Space], finished: [Space]) -> Bool {
+  spaces.size == finished.size and every i in 0..spaces.size {
+    spaces[i] == :open or spaces[i].weight() == finished[i].weight()
+  }
+}
+
 // A cross weighs the same as an open space.
 pub proof fn only_weights_matter(a: [Space], b: [Space]) {
   require a.size == b.size and every i in 0..a.size { a[i].weight() == b[i].weight() }

@@ -1,5 +1,5 @@
 // The loading plan: the size of the rack, its wheels, and a mark for each row and column.
-import ./balance { Space, Weight, balance_point, balances }
+import ./balance { Space, Weight, balance_point, balances, heaviest }
 import ./fraction { Fraction }
 
 part proofs/plan
@@ -127,6 +127,35 @@ pub spec fn column_of(load: [Space], side: Side, index: Int) -> [Space] {
   range_list(0, side).map(row => row_of(load, side, row)[index])
 }
 
+// The spaces of a row or a column, for claims about any solution.
+pub spec fn Plan.line_of(self, load: [Space], line: Line) -> [Space] {
+  require line.index < @side and load.size == @side * @side
+  claim result.size == @side
+  claim every step in 0..@side { result[step] == load[line.spot(step, @side)] }
+  claim if @is_met_by(load) { balances(result, @mark(line)) }
+
+  match line.axis {
+    :row => row_of(load, @side, line.index)
+    :column => column_of(load, @side, line.index)
+  }
+}
+
+pub spec fn Plan.weight_of(self, load: [Space], line: Line) -> Int {
+  require line.index < @side and load.size == @side * @side
+  claim 0 <= result <= 6 * heaviest
+
+  @line_of(load, line).sum(space => space.weight())
+}
+
+// What the first `count` rows weigh, or the first `count` columns.
+pub spec fn Plan.weight_of_first(self, load: [Space], axis: Axis, count: Size) -> Int {
+  require count <= @side and load.size == @side * @side
+  claim 0 <= result <= count * 6 * heaviest
+
+  if count == 0 { return 0 }
+  @weight_of_first(load, axis, count - 1) + @weight_of(load, Line { axis, index: count - 1 })
+}
+
 pub fn Line.spaces_in(self, load: [Space], side: Side) -> List<Space> {
   require @index < side and load.size == side * side
   claim result.size == side and every step in 0..side { result[step] == load[@spot(step, side)] }
@@ -176,3 +205,13 @@ pub fn Plan.spot_name(self, spot: Size) -> Text {
 }
 
 pub fn Plan.whole_load(self) -> Int { @wheels.sum(weight => Int(weight)) }
+
+// In a solution, the rows weigh the whole load between them, and so do the columns.
+pub proof fn the_lines_share_the_load(plan: Plan, solution: [Space], axis: Axis) {
+  require plan.is_met_by(solution)
+  claim plan.weight_of_first(solution, axis, plan.side) == plan.wheels.sum(weight => Int(weight))
+
+  a_load_weighs_what_its_wheels_do(solution, plan.wheels)
+  the_rows_add_up(plan, solution, plan.side)
+  the_columns_add_up(plan, solution, plan.side)
+}

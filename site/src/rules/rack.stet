@@ -1,5 +1,5 @@
 // A rack as the player has loaded it so far.
-import ./balance { Space, Weight, balances, is_balanced, only_weights_matter }
+import ./balance { Space, Weight, agrees, balances, is_balanced, only_weights_matter }
 import ./plan { Line, Plan }
 import ./verdict { Verdict, is_placement, judge, keeps_crosses }
 
@@ -148,6 +148,11 @@ pub fn Rack.is_solved(self) -> Bool {
 
   @plan.wheels.all(weight => @spaces.has(:wheel(weight)))
     and @plan.lines().all(line => is_balanced(@along(line), @plan.mark(line)))
+}
+
+// This is a solution, and nothing in the rack would have to change on the way to it.
+pub spec fn Rack.leads_to(self, solution: [Space]) -> Bool {
+  @plan.is_met_by(solution) and agrees(@spaces, solution)
 }
 
 // A player whose wheels are all where a solution has them is never told that a line is impossible,
