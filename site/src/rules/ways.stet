@@ -1,6 +1,6 @@
 // The ways to finish one line, found as a player would: first what it can weigh, and then which
 // wheels could go where. Unlike a verdict, this trusts the crosses and looks at the other lines.
-import ./balance { Space, Weight, agrees, is_balanced, is_past_saving, total_weight }
+import ./balance { Space, Weight, agrees, balances, is_balanced, is_past_saving, total_weight }
 import ./fraction { Fraction }
 import ./plan { Line, Plan, the_lines_share_the_load }
 import ./rack { Rack }
@@ -104,30 +104,114 @@ type Goal { mark: Fraction, spare: List<Weight>, totals: List<Int>, most_ways: I
 // Every way to balance the line at a weight that it can have, each with its empty spaces crossed
 // out. Returns none if there are more than `most_ways`.
 pub fn ways_to_finish(rack: Rack, line: Line, most_ways: Int) -> List<List<Space>>? {
+  require line.index < rack.plan.side
+
+  // No solution's way is missed.
+  claim if result is some(ways) {
+    every solution: List<Space> {
+      if rack.leads_to(solution) {
+        any way in ways { agrees(way, rack.plan.line_of(solution, line)) }
+      }
+    }
+  }
+
+  // Each way keeps what's in the line, settles the rest of it, and balances.
+  claim if result is some(ways) {
+    ways.size <= most_ways and every way in ways {
+      agrees(rack.plan.line_of(rack.spaces, line), way)
+        and not way.has(:open)
+        and balances(way, rack.plan.mark(line))
+    }
+  }
+
   totals = possible_totals(rack, line)
   goal = Goal { mark: rack.plan.mark(line), spare: rack.spare(), totals, most_ways }
   var spaces = rack.along(line), found = List<List<Space>>()
   collect(goal, edit spaces, edit found)
-  if found.size <= most_ways { found } else { none }
+  if found.size > most_ways { return none }
+
+  prove every solution: List<Space> {
+    if rack.leads_to(solution) {
+      any way in found { agrees(way, rack.plan.line_of(solution, line)) }
+    }
+  } by {
+    a_solution_gives_a_way(rack, solution, line, goal)
+    prove found.has(crossed_out(rack.plan.line_of(solution, line)))
+  }
+
+  found
+}
+
+// Each open space has a cross or a spare wheel of its own, and the line meets its goal.
+spec fn is_way(way: [Space], spaces: [Space], goal: Goal) -> Bool {
+  way.size == spaces.size
+    and (every i in 0..spaces.size {
+      if spaces[i] != :open {
+        way[i] == spaces[i]
+      } else {
+        way[i] == :crossed
+          or (way[i] is :wheel(weight)
+            and goal.spare.has(weight)
+            and every j in 0..way.size { j == i or way[j] != way[i] })
+      }
+    })
+    and balances(way, goal.mark)
+    and any total in goal.totals { total == way.sum(space => space.weight()) }
 }
 
 // Tries each choice for the first open space, and leaves `spaces` as it was.
 fn collect(goal: Goal, edit spaces: List<Space>, edit found: List<List<Space>>) {
+  claim spaces == old spaces
+  claim found.size >= (old found).size and every way in old found { found.has(way) }
+  claim every way in found { (old found).has(way) or is_way(way, spaces, goal) }
+  claim found.size > goal.most_ways or every way: List<Space> {
+    if is_way(way, spaces, goal) { found.has(way) }
+  }
+
   loaded = total_weight(spaces)
-  if found.size > goal.most_ways or goal.totals.all(total => total < loaded) { return }
+  if found.size > goal.most_ways { return }
+  if goal.totals.all(total => total < loaded) {
+    proof a_line_that_is_too_heavy_has_no_way(spaces, goal)
+    return
+  }
+
   step = spaces.find(:open) else {
+    prove every way: List<Space> {
+      if is_way(way, spaces, goal) { way == spaces }
+    }
+
     if goal.totals.has(loaded) and is_balanced(spaces, goal.mark) { found.push(copy spaces) }
     return
   }
 
-  if is_past_saving(spaces, goal.mark, step) { return }
+  if is_past_saving(spaces, goal.mark, step) {
+    proof a_line_that_is_past_saving_has_no_way(spaces, goal, step)
+    return
+  }
+
+  spec start = spaces
+  proof the_ways_part_at_an_open_space(start, goal, step)
   spaces[step] = :crossed
   collect(goal, edit spaces, edit found)
-  for weight in goal.spare {
+  for tried, weight in goal.spare {
+    invariant spaces.size == start.size
+      and every i in 0..start.size { i == step or spaces[i] == start[i] }
+    invariant spaces[step] == :crossed
+      or (spaces[step] is :wheel(last) and goal.spare[..tried].has(last))
+    invariant found.size >= (old found).size and every way in old found { found.has(way) }
+    invariant every way in found { (old found).has(way) or is_way(way, start, goal) }
+    invariant found.size > goal.most_ways or every way: List<Space> {
+      if is_way(way, start, goal) {
+        found.has(way) or (way[step] is :wheel(needed) and not goal.spare[..tried].has(needed))
+      }
+    }
+
     if spaces.has(:wheel(weight)) { continue }
     spaces[step] = :wheel(weight)
+    prove spaces == start.with_item_at(step, :wheel(weight))
     collect(goal, edit spaces, edit found)
   }
 
   spaces[step] = :open
+  prove spaces == start
 }

@@ -60,3 +60,59 @@ proof fn finishing_only_adds_weight(spaces: [Space], finished: [Space]) {
     finishing_only_adds_weight(spaces[..spaces.size - 1], finished[..spaces.size - 1])
   }
 }
+
+spec fn crossed_out(spaces: [Space]) -> [Space] {
+  spaces.map(space => if space == :open { Space.crossed } else { space })
+}
+
+proof fn a_solution_gives_a_way(rack: Rack, solution: [Space], line: Line, goal: Goal) {
+  require rack.leads_to(solution) and line.index < rack.plan.side
+  require goal.mark == rack.plan.mark(line) and goal.totals.has(rack.plan.weight_of(solution, line))
+  require every weight in rack.plan.wheels {
+    goal.spare.has(weight) or rack.spaces.has(:wheel(weight))
+  }
+
+  spec finished = rack.plan.line_of(solution, line)
+  claim is_way(crossed_out(finished), rack.plan.line_of(rack.spaces, line), goal)
+  claim agrees(crossed_out(finished), finished)
+
+  balance.only_weights_matter(crossed_out(finished), finished)
+  prove plan.has_no_wheel_twice(finished)
+  prove every spot, space in solution {
+    if space is :wheel(weight) and rack.spaces[spot] == :open { goal.spare.has(weight) }
+  }
+}
+
+proof fn a_line_that_is_too_heavy_has_no_way(spaces: [Space], goal: Goal) {
+  require every total in goal.totals { total < spaces.sum(space => space.weight()) }
+  claim every way: List<Space> { not is_way(way, spaces, goal) } by {
+    if is_way(way, spaces, goal) { finishing_only_adds_weight(spaces, way) }
+  }
+}
+
+proof fn a_line_that_is_past_saving_has_no_way(spaces: [Space], goal: Goal, step: Size) {
+  require spaces.find(:open) == step and (step + 1) * goal.mark.denominator >= goal.mark.numerator
+  require balance.exact_torque(spaces, goal.mark) > 0
+  claim every way: List<Space> { not is_way(way, spaces, goal) } by {
+    if is_way(way, spaces, goal) {
+      balance.weight_beyond_the_mark_tips_it_further(way, spaces, goal.mark, step)
+    }
+  }
+}
+
+proof fn the_ways_part_at_an_open_space(spaces: [Space], goal: Goal, step: Size) {
+  require spaces.get(step) == :open
+  claim every way: List<Space> {
+    is_way(way, spaces.with_item_at(step, :crossed), goal)
+      == (is_way(way, spaces, goal) and way[step] == :crossed)
+  }
+
+  claim every weight in goal.spare {
+    if not spaces.has(:wheel(weight)) {
+      every way: List<Space> {
+        is_way(way, spaces.with_item_at(step, :wheel(weight)), goal)
+          == (is_way(way, spaces, goal) and way[step] == :wheel(weight))
+      }
+    }
+  }
+}
