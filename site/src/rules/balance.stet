@@ -77,6 +77,11 @@ pub spec fn agrees(spaces: [Space], finished: [Space]) -> Bool {
   }
 }
 
+// They differ only in which of the empty spaces are crossed out.
+pub spec fn has_same_wheels(a: [Space], b: [Space]) -> Bool {
+  a.size == b.size and every i in 0..a.size { a[i].weight() == b[i].weight() }
+}
+
 // A cross weighs the same as an open space.
 pub proof fn only_weights_matter(a: [Space], b: [Space]) {
   require a.size == b.size and every i in 0..a.size { a[i].weight() == b[i].weight() }

@@ -1,8 +1,8 @@
 // The reasoning behind a hint. The same reasoning decides whether a plan is fit to be a puzzle.
-import ./balance { Space }
+import ./balance { Space, agrees }
 import ./plan { Line, Plan }
-import ./rack { Rack }
-import ./ways { possible_totals, ways_to_finish }
+import ./rack { Rack, a_solved_rack_leads_only_to_itself }
+import ./ways { are_all_the_ways, finishes, possible_totals, ways_to_finish }
 
 // Nobody is asked to compare more ways than this at once.
 const most_ways = 6
@@ -15,10 +15,43 @@ pub data Way { spaces: List<Space>, spoils: Line? = none }
 // `moves` are what all the ways that aren't ruled out agree on.
 pub data Deduction { line: Line, totals: List<Int>, ways: List<Way>, moves: List<Move> }
 
+pub spec fn Move.is_in(self, solution: [Space]) -> Bool {
+  @spot < solution.size and @space.weight() == solution[@spot].weight()
+}
+
+// All that a deduction tells the player is true of every solution that the rack leads to.
+pub spec fn Deduction.is_sound(self, rack: Rack) -> Bool {
+  @line.index < rack.plan.side
+    and leaves_each_solution(@ways, rack, @line)
+    and not @moves.is_empty()
+    and (every move in @moves { rack.spaces.get(move.spot) == :open and move.space != :open })
+    and every solution: List<Space> {
+      if rack.leads_to(solution) {
+        @totals.has(rack.plan.weight_of(solution, @line))
+          and every move in @moves { move.is_in(solution) }
+      }
+    }
+}
+
+// Each way finishes the line and balances it. Each solution's way is listed, and isn't ruled out.
+pub spec fn leaves_each_solution(ways: [Way], rack: Rack, line: Line) -> Bool {
+  line.index < rack.plan.side
+    and (every way in ways { finishes(way.spaces, rack, line) })
+    and every solution: List<Space> {
+      if rack.leads_to(solution) {
+        any way in ways {
+          way.spoils is none and agrees(way.spaces, rack.plan.line_of(solution, line))
+        }
+      }
+    }
+}
+
 pub type Hint = mistake(spot: Size) | deduction(Deduction)
 
 // Points out a wheel or a cross that's wrong, or else gives the easiest next step.
 pub fn hint_for(rack: Rack, answer: [Space]) -> Hint? {
+  claim if result is some(:deduction(step)) { step.is_sound(rack) }
+
   if rack.is_solved() { return none }
   for spot, space in rack.spaces {
     if space != :open and space.weight() != answer[spot].weight() { return :mistake(spot) }
@@ -28,9 +61,28 @@ pub fn hint_for(rack: Rack, answer: [Space]) -> Hint? {
 }
 
 pub fn Hint.apply(self, edit rack: Rack) {
+  claim rack.plan == old rack.plan
+  claim if self is :deduction(step) {
+    every solution: List<Space> {
+      if (old rack).leads_to(solution) and every move in step.moves { move.is_in(solution) } {
+        rack.leads_to(solution)
+      }
+    }
+  }
+
   match self {
     :mistake(spot) => rack.put(spot, :open)
-    :deduction(deduction) => for move in deduction.moves { rack.put(move.spot, move.space) }
+    :deduction(deduction) => for move in deduction.moves {
+      invariant rack.plan == old rack.plan
+      invariant every solution: List<Space> {
+        if (old rack).leads_to(solution)
+            and every other in deduction.moves { other.is_in(solution) } {
+          rack.leads_to(solution)
+        }
+      }
+
+      rack.put(move.spot, move.space)
+    }
   }
 }
 
@@ -51,20 +103,40 @@ pub fn Hint.is_pending(self, given_for: Rack, rack: Rack) -> Bool {
 // The deductions that take an empty rack to a solved one. Each is forced, so a plan that has them
 // has just one solution.
 pub fn solve(plan: Plan) -> List<Deduction>? {
+  claim if result is not none {
+    any answer: List<Space> { plan.is_met_only_by(answer) }
+  }
+
   var rack = Rack(plan), steps = List<Deduction>()
   while not rack.is_solved() {
+    invariant rack.plan == plan
+    invariant every solution: List<Space> {
+      if plan.is_met_by(solution) { rack.leads_to(solution) }
+    }
+
     step = try next_deduction(rack)
     Hint.deduction(step).apply(edit rack)
     steps.push(step)
   }
 
+  prove every other: List<Space> {
+    if plan.is_met_by(other) { balance.has_same_wheels(other, rack.spaces) }
+  } by {
+    a_solved_rack_leads_only_to_itself(rack, other)
+  }
+
+  prove plan.is_met_only_by(rack.spaces)
   steps
 }
 
 // Looks at each line alone before it tries a line's ways against the others.
 fn next_deduction(rack: Rack) -> Deduction? {
+  claim if result is some(step) { step.is_sound(rack) }
+
   var choices = List<(Line, List<List<Space>>)>()
   for line in rack.plan.lines() {
+    invariant every choice in choices { are_all_the_ways(choice.1, rack, choice.0) }
+
     if not rack.along(line).has(:open) { continue }
     if ways_to_finish(rack, line, most_ways) is some(ways) { choices.push((line, ways)) }
   }
@@ -84,10 +156,20 @@ fn next_deduction(rack: Rack) -> Deduction? {
 }
 
 fn deduce(rack: Rack, line: Line, take ways: List<Way>) -> Deduction? {
+  proved require leaves_each_solution(ways, rack, line)
+  claim if result is some(step) { step.is_sound(rack) }
+
   standing = ways.filter(way => way.spoils is none)
   first = try standing.first()
   var moves = List<Move>()
   for step, space in first.spaces {
+    invariant every move in moves { rack.spaces.get(move.spot) == :open and move.space != :open }
+    invariant every solution: List<Space> {
+      if rack.leads_to(solution) {
+        every move in moves { move.is_in(solution) }
+      }
+    }
+
     spot = line.spot(step, rack.plan.side)
     if rack.spaces[spot] == :open and standing.all(way => way.spaces[step] == space) {
       moves.push(Move { spot, space })
@@ -99,7 +181,26 @@ fn deduce(rack: Rack, line: Line, take ways: List<Way>) -> Deduction? {
 }
 
 fn spoiled_line(rack: Rack, line: Line, way: [Space]) -> Line? {
+  proved require finishes(way, rack, line)
+
+  // A way is only ruled out if no solution has it.
+  claim if result is not none {
+    every solution: List<Space> {
+      not (rack.leads_to(solution) and agrees(way, rack.plan.line_of(solution, line)))
+    }
+  }
+
   var trial = copy rack
-  for step, space in way { trial.put(line.spot(step, rack.plan.side), space) }
+  for step, space in way {
+    invariant trial.plan == rack.plan
+    invariant every solution: List<Space> {
+      if rack.leads_to(solution) and agrees(way, rack.plan.line_of(solution, line)) {
+        trial.leads_to(solution)
+      }
+    }
+
+    trial.put(line.spot(step, rack.plan.side), space)
+  }
+
   rack.plan.lines().first_where(other => ways_to_finish(trial, other, 0) is not none)
 }

@@ -1,5 +1,5 @@
 // The loading plan: the size of the rack, its wheels, and a mark for each row and column.
-import ./balance { Space, Weight, balance_point, balances, heaviest }
+import ./balance { Space, Weight, balance_point, balances, has_same_wheels, heaviest }
 import ./fraction { Fraction }
 
 part proofs/plan
@@ -51,6 +51,12 @@ pub spec fn Plan.is_met_by(self, load: [Space]) -> Bool {
       balances(row_of(load, @side, index), @row_marks[index])
         and balances(column_of(load, @side, index), @column_marks[index])
     }
+}
+
+pub spec fn Plan.is_met_only_by(self, answer: [Space]) -> Bool {
+  @is_met_by(answer) and every other: List<Space> {
+    if @is_met_by(other) { has_same_wheels(other, answer) }
+  }
 }
 
 pub spec fn is_fit_to_plan(load: [Space], side: Side) -> Bool {

@@ -44,6 +44,13 @@ pub fn Rack.put(edit self, spot: Size, space: Space) {
     }
   }
 
+  // A move that a solution agrees with keeps the way to it open.
+  claim every solution: List<Space> {
+    if (old self).leads_to(solution) and space.weight() == solution[spot].weight() {
+      @leads_to(solution)
+    }
+  }
+
   if not @accepts(space) { return }
   if space is :wheel(_) and @spaces.find(space) is some(origin) {
     @spaces[origin] = if @spaces[spot] is :wheel(_) { @spaces[spot] } else { :open }
@@ -153,6 +160,11 @@ pub fn Rack.is_solved(self) -> Bool {
 // This is a solution, and nothing in the rack would have to change on the way to it.
 pub spec fn Rack.leads_to(self, solution: [Space]) -> Bool {
   @plan.is_met_by(solution) and agrees(@spaces, solution)
+}
+
+pub proof fn a_solved_rack_leads_only_to_itself(rack: Rack, solution: [Space]) {
+  require rack.plan.is_met_by(rack.spaces) and rack.leads_to(solution)
+  claim balance.has_same_wheels(solution, rack.spaces)
 }
 
 // A player whose wheels are all where a solution has them is never told that a line is impossible,

@@ -99,29 +99,33 @@ fn multiples_within(limit: Int, step: Int) -> List<Int> {
   multiples
 }
 
+// The way keeps what's in the line, settles the rest of it, and balances.
+pub spec fn finishes(way: [Space], rack: Rack, line: Line) -> Bool {
+  line.index < rack.plan.side
+    and agrees(rack.plan.line_of(rack.spaces, line), way)
+    and not way.has(:open)
+    and balances(way, rack.plan.mark(line))
+}
+
+// Each of these finishes the line, and no solution's way is missing.
+pub spec fn are_all_the_ways(ways: [List<Space>], rack: Rack, line: Line) -> Bool {
+  line.index < rack.plan.side
+    and (every way in ways { finishes(way, rack, line) })
+    and every solution: List<Space> {
+      if rack.leads_to(solution) {
+        any way in ways { agrees(way, rack.plan.line_of(solution, line)) }
+      }
+    }
+}
+
 type Goal { mark: Fraction, spare: List<Weight>, totals: List<Int>, most_ways: Int }
 
 // Every way to balance the line at a weight that it can have, each with its empty spaces crossed
 // out. Returns none if there are more than `most_ways`.
 pub fn ways_to_finish(rack: Rack, line: Line, most_ways: Int) -> List<List<Space>>? {
   require line.index < rack.plan.side
-
-  // No solution's way is missed.
   claim if result is some(ways) {
-    every solution: List<Space> {
-      if rack.leads_to(solution) {
-        any way in ways { agrees(way, rack.plan.line_of(solution, line)) }
-      }
-    }
-  }
-
-  // Each way keeps what's in the line, settles the rest of it, and balances.
-  claim if result is some(ways) {
-    ways.size <= most_ways and every way in ways {
-      agrees(rack.plan.line_of(rack.spaces, line), way)
-        and not way.has(:open)
-        and balances(way, rack.plan.mark(line))
-    }
+    ways.size <= most_ways and are_all_the_ways(ways, rack, line)
   }
 
   totals = possible_totals(rack, line)
