@@ -105,3 +105,14 @@ test "choosing a run stops the search for an extra one" {
   wait(5s)
   expect tab.is_visible("5 wheels · 15 kg")
 }
+
+test "a saved extra run that has several solutions isn't opened" {
+  tab = open_tab("/")
+  tab.store(:local, "logbook", `{"current":"1 . . . 2 . . . 3","extra":"1 . . . 2 . . . 3"}`)
+  tab.reload()
+  tab.click(css("#timetable"))
+  tab.click("Back to my extra run")
+  expect tab.is_visible("Your saved extra run is damaged, so start a new one.")
+  tab.click("Close")
+  expect tab.is_visible("4 wheels · 10 kg")
+}

@@ -1,8 +1,8 @@
 // Makes new puzzles, by scattering wheels at random until their plan can be reasoned out.
 import random { Rng }
 import ./balance { Space }
-import ./hints
 import ./plan { Axis, Plan, Side }
+import ./timetable { Run }
 
 pub table Grade | side: Side | wheel_count: Int {
   light         | 4          | 7
@@ -10,17 +10,19 @@ pub table Grade | side: Side | wheel_count: Int {
   heavy         | 6          | 10
 }
 
-// Returns the solution of a new puzzle, or none if this try didn't make a good one. One try is
-// short enough that a page can draw between them.
-pub fn try_once(grade: Grade, edit rng: Rng) -> List<Space>? {
+// Returns a new run, or none if this try didn't make a good one. One try is short enough that
+// a page can draw between them.
+pub fn try_once(grade: Grade, edit rng: Rng) -> Run? {
+  claim if result is some(run) { run.plan.is_met_only_by(run.answer) }
+
   loop {
     load = scatter(grade, edit rng)
     plan = Plan.for_load(load) else continue
     if not is_promising(plan, load) { continue }
 
     // A puzzle is dull if no step has two ways to choose between.
-    steps = try hints.solve(plan)
-    return if steps.any(step => step.ways.size > 1) { load } else { none }
+    (run, steps) = try timetable.extra_run_with_steps(load)
+    return if steps.any(step => step.ways.size > 1) { run } else { none }
   }
 }
 

@@ -2,12 +2,13 @@ import random
 import ./brute_force { count_solutions }
 import ./notation { spaces }
 import ./rack { Rack }
+import ./hints
 
 fn generate(grade: Grade, seed: Int) -> (Plan, List<Space>) {
   var rng = random.new(seed)
   loop {
-    load = try_once(grade, edit rng) else continue
-    return (Plan.for_load(load) else panic("a puzzle has a plan"), load)
+    run = try_once(grade, edit rng) else continue
+    return (run.plan, run.answer)
   }
 }
 

@@ -52,6 +52,18 @@ pub type Hint = mistake(spot: Size) | deduction(Deduction)
 pub fn hint_for(rack: Rack, answer: [Space]) -> Hint? {
   claim if result is some(:deduction(step)) { step.is_sound(rack) }
 
+  // What's called a mistake is a wheel or a cross that no solution has.
+  claim if result is some(:mistake(spot)) and rack.plan.is_met_only_by(answer) {
+    spot < rack.spaces.size and rack.spaces[spot] != :open and every solution: List<Space> {
+      if rack.plan.is_met_by(solution) { rack.spaces[spot].weight() != solution[spot].weight() }
+    }
+  }
+
+  // No mistake is passed over, so a deduction never builds on one.
+  claim if rack.plan.is_met_by(answer) and not rack.plan.is_met_by(rack.spaces) {
+    (result is some(:mistake(_))) == not rack.leads_to(answer)
+  }
+
   if rack.is_solved() { return none }
   for spot, space in rack.spaces {
     if space != :open and space.weight() != answer[spot].weight() { return :mistake(spot) }

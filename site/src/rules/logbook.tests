@@ -19,9 +19,16 @@ test "the next run passes over those that are delivered, and goes round" {
 
 test "a new extra run replaces the last one" {
   var book = Logbook {}
-  for load in ["1 . . / . 2 . / . . 3", "3 . . / . 2 . / . . 1"] {
+  for load in [". 1 2 / . 3 . / 4 . .", "2 . 1 / . 3 . / 5 4 ."] {
     extra = timetable.extra_run(spaces(load)) else panic("it has a plan")
     book.record(extra, Rack(extra.plan))
     expect book.current_run() == extra and book.racks.size == 1
   }
+}
+
+test "a saved extra run is dropped unless it has just one solution" {
+  // These three wheels balance in any order along the diagonal.
+  load = each("1 . . . 2 . . . 3", "1 . . . 1 . . . 3", "1 2", "brie")
+  book = Logbook { current: load, extra: load }
+  expect book.extra_run() is none and book.current_run() == runs[0]
 }

@@ -1,10 +1,19 @@
 // The puzzles. Each is written as its solution, from which its plan is worked out.
 import ./balance { Space }
+import ./hints { Deduction }
 import ./notation
 import ./plan { Plan }
 
-pub data Run { title: Text, tip: Text, answer: List<Space>, plan: Plan }
+pub type Run {
+  pub readonly title: Text,
+  pub readonly tip: Text,
+  pub readonly answer: List<Space>,
+  pub readonly plan: Plan,
+}
+  // Every run can be solved.
+  claim @plan.is_met_by(@answer)
 
+// Reasoning these out would slow the build, so a test does that for each of them.
 fn scheduled(title: Str, load: Str, tip: Str) -> Run {
   answer = notation.spaces(load)
   Run { title, tip, plan: Plan.for_load(answer) else panic("this load has no plan"), answer }
@@ -73,10 +82,20 @@ pub const runs: List<Run> = [
   ),
 ]
 
-// A run that isn't in the timetable.
+// A run that isn't in the timetable. Its answer may come from saved text, which could be anything,
+// so there's none unless it can be reasoned out.
 pub fn extra_run(answer: [Space]) -> Run? {
+  claim if result is some(run) { run.answer == answer and run.plan.is_met_only_by(answer) }
+
+  (run, _) = try extra_run_with_steps(answer)
+  run
+}
+
+pub fn extra_run_with_steps(answer: [Space]) -> (Run, List<Deduction>)? {
+  plan = try Plan.for_load(answer)
+  steps = try hints.solve(plan)
   tip = "This plan is fresh from the dairy. It has just one solution, and needs no guessing."
-  Run { title: "Extra run", tip, plan: try Plan.for_load(answer), answer }
+  (Run { title: "Extra run", tip, plan, answer }, steps)
 }
 
 // A run is known by its load, so that a saved rack is never matched with some other plan.

@@ -6,9 +6,16 @@ import ./extras { Extras }
 import ./notice { Notice }
 
 pub view Departures(on.close) {
+  var is_extra_damaged = false
+
   fn choose(run: Run) {
     game.open(run)
     on.close()
+  }
+
+  // Reading an extra run back means reasoning it out, which is too slow to do just for a button.
+  fn return_to_extra() {
+    if game.logbook.extra_run() is some(extra) { choose(extra) } else { @is_extra_damaged = true }
   }
 
   <Notice title="Timetable" on.close={on.close()}>
@@ -22,8 +29,10 @@ pub view Departures(on.close) {
     <p class="muted">"The dairy never runs out. A new extra run replaces the last one."</p>
     <div class="row">
       <Extras on.open={on.close()}/>
-      if game.logbook.extra_run() is some(extra) and extra != game.run {
-        <button class="ghost" on.click={choose(extra)}>"Back to my extra run"</button>
+      if @is_extra_damaged {
+        <p role="alert">"Your saved extra run is damaged, so start a new one."</p>
+      } else if not game.logbook.extra.is_empty() and game.logbook.extra != game.run.id() {
+        <button class="ghost" on.click={return_to_extra()}>"Back to my extra run"</button>
       }
     </div>
   </Notice>

@@ -2,7 +2,6 @@
 import random
 import ../game
 import ../rules/generator { Grade }
-import ../rules/timetable
 
 pub view Extras(on.open) {
   var wanted: Grade? = none
@@ -14,8 +13,8 @@ pub view Extras(on.open) {
     var rng = random.new(Random.bytes(8).load_le64(0))
     loop {
       _ = await Window.next_frame()
-      load = generator.try_once(grade, edit rng) else continue
-      game.open(timetable.extra_run(load) else panic("a generated load has a plan"))
+      run = generator.try_once(grade, edit rng) else continue
+      game.open(run)
       return on.open()
     }
   }
