@@ -18,7 +18,7 @@ pub live hint: Hint? = if @advice is some(advice)
 }
 
 pub fn ask() {
-  next = hints.hint_for(game.rack, game.run.answer) else return
+  next = game.attempt.hint() else return
   @shows_ways = @hint == next
   game.select(match next {
     :mistake(spot) => game.plan.line_through(spot, :row)
@@ -38,8 +38,8 @@ pub fn dismiss() { @advice = none }
 
 pub fn follow() {
   given = @hint else return
-  var next = copy game.rack
-  given.apply(edit next)
+  var next = copy game.attempt
+  next.follow(given)
   game.change_to(next)
   dismiss()
 }

@@ -2,17 +2,18 @@
 import storage
 import extra/undo
 import ./journey
+import ./rules/attempt { Attempt }
 import ./rules/balance { Space, Weight }
 import ./rules/logbook { Logbook }
 import ./rules/plan { Line }
-import ./rules/rack { Rack }
 import ./rules/timetable { Run }
 
 live saved = storage.slot("logbook", Logbook {}, on.outside_change: catch_up())
 pub live logbook = @saved.value
 
-pub var run = @logbook.current_run()
-pub var rack = @logbook.rack_for(@run)
+pub var attempt = @logbook.attempt_at(@logbook.current_run())
+pub live run = @attempt.run
+pub live rack = @attempt.rack
 
 // The wheel that has been picked, and that goes into the next space to be pressed.
 pub var held: Weight? = none
@@ -23,11 +24,18 @@ pub var selected = Line { axis: :row, index: 0 }
 // The space that last had the focus or a move, which is where the Tab key enters the rack.
 pub var cursor: Size = 0
 
-var history = undo.History<Rack>.new()
+var history = undo.History<Attempt>.new()
+
+// Nothing is left pointing into a larger rack, or at another load's wheel.
+tested claim @selected.index < @plan.side and @cursor < @rack.spaces.size
+tested claim if @held is some(weight) { @plan.wheels.has(weight) }
+
+// The tram only ever carries a finished load.
+tested claim if journey.progress is not none { @rack.is_solved() }
 
 pub live can_undo = @history.can_undo()
 pub live can_redo = @history.can_redo()
-pub live plan = @run.plan
+pub live plan = @rack.plan
 pub live verdicts = Map.of(@plan.lines(), line => (line, @rack.verdict(line)))
 
 pub fn select(line: Line) { @selected = line }
@@ -36,7 +44,7 @@ pub fn move_cursor(spot: Size) { @cursor = spot }
 pub fn let_go() { @held = none }
 
 pub fn put(spot: Size, space: Space) {
-  var next = copy @rack
+  var next = copy @attempt
   next.put(spot, space)
   change_to(next)
   @cursor = spot
@@ -61,28 +69,25 @@ pub fn take_back(weight: Weight) {
 }
 
 pub fn cross_out_rest() {
-  var next = copy @rack
-  for step, space in @rack.along(@selected) {
-    if space == :open { next.put(@selected.spot(step, @plan.side), :crossed) }
-  }
-
+  var next = copy @attempt
+  next.cross_out_rest(@selected)
   change_to(next)
 }
 
-pub fn empty_rack() { change_to(Rack(@plan)) }
+pub fn empty_rack() { change_to(Attempt(@run)) }
 
 pub fn step_back() {
-  if @history.undo(edit @rack) { after_change() }
+  if @history.undo(edit @attempt) { after_change() }
 }
 
 pub fn step_forward() {
-  if @history.redo(edit @rack) { after_change() }
+  if @history.redo(edit @attempt) { after_change() }
 }
 
 // Makes one step that can be undone.
-pub fn change_to(take next: Rack) {
-  if next == @rack { return let_go() }
-  @history.record(replace(edit @rack, next))
+pub fn change_to(take next: Attempt) {
+  if next == @attempt { return let_go() }
+  @history.record(replace(edit @attempt, next))
   after_change()
 }
 
@@ -93,15 +98,14 @@ fn after_change() {
 }
 
 pub fn open(next: Run) {
-  @run = next
   @selected = Line { axis: :row, index: 0 }
   @cursor = 0
-  restore_rack()
+  resume(@logbook.attempt_at(next))
   save()
 }
 
-fn restore_rack() {
-  @rack = @logbook.rack_for(@run)
+fn resume(kept: Attempt) {
+  @attempt = kept
   @history.clear()
   journey.return_to_dairy()
   let_go()
@@ -109,10 +113,11 @@ fn restore_rack() {
 
 // Follows another tab that has worked on the same run.
 fn catch_up() {
-  if @logbook.racks.has(@run.id()) and @logbook.rack_for(@run) != @rack { restore_rack() }
+  kept = @logbook.attempt_at(@run)
+  if @logbook.racks.has(@run.id()) and kept != @attempt { resume(kept) }
 }
 
 fn save() {
-  (current, loaded) = (@run, @rack)
-  @saved.change(book => book.record(current, loaded))
+  current = @attempt
+  @saved.change(book => book.record(current))
 }

@@ -1,6 +1,6 @@
 // What the page says of each row and column.
 import test_tabs { css, open_tab }
-import ./player { figures, load, place, space, turn_of, verdicts_of }
+import ./player { choose_run, figures, load, place, space, turn_of, verdicts_of }
 
 with test_tabs
 
@@ -89,4 +89,23 @@ test "the positions, the ends and the pivots are labeled and drawn where they be
   )
   expect (tab.attribute(css(".plank"), "style") else "").contains("transform-origin: 208.3")
   expect (tab.attribute(css(".tipped"), "style") else "").contains("transform-origin: 112px 125px")
+}
+
+test "the marks, the verdicts and the working all follow to the largest run" {
+  tab = open_tab("/")
+  load(tab, "2 1")
+  choose_run(tab, 12)
+  expect figures(tab, ".row-tags .tag") == ["4 2/5", "3 5/13", "3 6/17", "2 9/11", "1", "6"]
+  expect figures(tab, ".column-tags .tag") == ["3 3/5", "4", "3 1/17", "1 5/11", "2 3/7", "6"]
+  expect verdicts_of(tab) == "pppppp pppppp"
+
+  // Row 3's mark is 57/17.
+  place(tab, 7, 12)
+  place(tab, 10, 16)
+  expect figures(tab, ".distances li") == ["40/17", "23/17", "6/17", "11/17", "28/17", "45/17"]
+  expect figures(tab, ".sum") == ["7 × 40/17 = 280/17", "10 × 28/17 = 280/17"]
+  expect verdicts_of(tab) == "ppbppp pppppp" and turn_of(tab, ".plank") == 0.0
+  place(tab, 1, 14)
+  expect figures(tab, ".sum") == ["7 × 40/17 + 1 × 6/17 = 286/17", "10 × 28/17 = 280/17"]
+  expect turn_of(tab, ".plank") < -2.0 and turn_of(tab, ".tipped") < -0.8
 }

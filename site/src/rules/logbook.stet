@@ -1,7 +1,7 @@
 // What's kept between visits. Runs are named by their ids, and racks are in the notation.
 import json { Json }
+import ./attempt { Attempt }
 import ./notation
-import ./rack { Rack }
 import ./timetable { Run, runs }
 
 pub data Logbook {
@@ -22,8 +22,8 @@ pub fn Logbook.current_run(self) -> Run {
 pub fn Logbook.extra_run(self) -> Run? { timetable.extra_run(try notation.parse(@extra)) }
 
 // Saved text could be anything, so it's loaded a space at a time, by the rack's own rules.
-pub fn Logbook.rack_for(self, run: Run) -> Rack {
-  Rack.loaded(run.plan, notation.parse(@racks.get(run.id()) else "") else [])
+pub fn Logbook.attempt_at(self, run: Run) -> Attempt {
+  Attempt(run, notation.parse(@racks.get(run.id()) else "") else [])
 }
 
 pub fn Logbook.is_delivered(self, run: Run) -> Bool { @delivered.has(run.id()) }
@@ -36,7 +36,8 @@ pub fn Logbook.run_after(self, run: Run) -> Run? {
 }
 
 // A run stays delivered if its rack is emptied for another try.
-pub fn Logbook.record(edit self, run: Run, rack: Rack) {
+pub fn Logbook.record(edit self, attempt: Attempt) {
+  (run, rack) = (attempt.run, attempt.rack)
   if run.number() is none {
     _ = @racks.swap_remove(@extra)
     @extra = run.id()

@@ -5,9 +5,9 @@ test "a damaged rack is read as far as the rules allow" {
   run = book.current_run()
   expect run.number() == 1
   book.racks[run.id()] = "2 2 9 x . . . . ."
-  expect book.rack_for(run).spaces == spaces(". 2 . / x . . / . . .")
+  expect book.attempt_at(run).rack.spaces == spaces(". 2 . / x . . / . . .")
   book.racks[run.id()] = each("2 1", "brie")
-  expect book.rack_for(run).is_untouched()
+  expect book.attempt_at(run).rack.is_untouched()
 }
 
 test "the next run passes over those that are delivered, and goes round" {
@@ -21,7 +21,7 @@ test "a new extra run replaces the last one" {
   var book = Logbook {}
   for load in [". 1 2 / . 3 . / 4 . .", "2 . 1 / . 3 . / 5 4 ."] {
     extra = timetable.extra_run(spaces(load)) else panic("it has a plan")
-    book.record(extra, Rack(extra.plan))
+    book.record(Attempt(extra))
     expect book.current_run() == extra and book.racks.size == 1
   }
 }

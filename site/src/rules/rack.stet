@@ -66,6 +66,24 @@ fn Rack.accepts(self, space: Space) -> Bool {
   if space is :wheel(weight) { @plan.wheels.has(weight) } else { true }
 }
 
+pub fn Rack.cross_out_rest(edit self, line: Line) {
+  claim @plan == old @plan
+  claim every spot, was in old @spaces {
+    @spaces[spot]
+      == if was == :open and @plan.line_through(spot, line.axis) == line {
+        Space.crossed
+      } else {
+        was
+      }
+  }
+
+  for spot in 0..@spaces.size {
+    if @spaces[spot] == :open and @plan.line_through(spot, line.axis) == line {
+      @spaces[spot] = :crossed
+    }
+  }
+}
+
 // A rack with as much of `load` as the plan allows.
 pub fn Rack.loaded(plan: Plan, load: [Space]) -> Rack {
   claim result.plan == plan
