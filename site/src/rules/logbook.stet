@@ -2,7 +2,10 @@
 import json { Json }
 import ./attempt { Attempt }
 import ./notation
+import ./rack { Rack }
 import ./timetable { Run, runs }
+
+const scheduled_ids = runs.map(Run.id)
 
 pub data Logbook {
   current: Text = "",
@@ -23,6 +26,17 @@ pub fn Logbook.extra_run(self) -> Run? { timetable.extra_run(try notation.parse(
 
 // Saved text could be anything, so it's loaded a space at a time, by the rack's own rules.
 pub fn Logbook.attempt_at(self, run: Run) -> Attempt {
+  claim result.run == run
+
+  // A rack that was saved comes back just as it was.
+  claim every rack: Rack {
+    if rack.plan == run.plan
+        and @racks.get(run.id()) is some(text)
+        and notation.parse(text) == rack.spaces {
+      result.rack.spaces == rack.spaces
+    }
+  }
+
   Attempt(run, notation.parse(@racks.get(run.id()) else "") else [])
 }
 
@@ -37,9 +51,22 @@ pub fn Logbook.run_after(self, run: Run) -> Run? {
 
 // A run stays delivered if its rack is emptied for another try.
 pub fn Logbook.record(edit self, attempt: Attempt) {
+  claim @current == attempt.run.id() and @racks.get(@current) == notation.write(attempt.rack.spaces)
+
+  // Work on one run never costs the player their rack for another in the timetable.
+  claim every id in scheduled_ids { id == @current or @racks.get(id) == (old @racks).get(id) }
+
+  // A run is delivered by finishing it, and in no other way.
+  claim every id: Text {
+    @delivered.has(id)
+      == ((old @delivered).has(id)
+        or (id == @current and attempt.run.plan.is_met_by(attempt.rack.spaces)))
+  }
+
   (run, rack) = (attempt.run, attempt.rack)
   if run.number() is none {
-    _ = @racks.swap_remove(@extra)
+    // An extra run may happen to have the load of a timetabled one, and then shares its rack.
+    if not scheduled_ids.has(@extra) { _ = @racks.swap_remove(@extra) }
     @extra = run.id()
   }
 

@@ -32,3 +32,14 @@ test "a saved extra run is dropped unless it has just one solution" {
   book = Logbook { current: load, extra: load }
   expect book.extra_run() is none and book.current_run() == runs[0]
 }
+
+test "an extra run that happens to have a timetabled load doesn't take that rack with it" {
+  // The generator makes run 12's load from the seed 1, for instance.
+  var book = Logbook {}
+  book.record(Attempt(runs[4], runs[4].answer))
+  for load in [runs[4].answer, spaces(". 1 2 / . 3 . / 4 . .")] {
+    book.record(book.attempt_at(timetable.extra_run(load) else panic("it's a fair puzzle")))
+  }
+
+  expect book.attempt_at(runs[4]).rack.is_solved()
+}
