@@ -9,6 +9,9 @@ pub type Weight = Int where 1 <= it <= heaviest
 pub type Space = open | crossed | wheel(Weight)
 
 pub fn Space.weight(self) -> Int {
+  claim (result == 0) == (self is :open | :crossed)
+  claim every kilograms: Weight { (result == kilograms) == (self == :wheel(kilograms)) }
+
   if self is :wheel(weight) { weight } else { 0 }
 }
 

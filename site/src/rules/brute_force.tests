@@ -1,4 +1,5 @@
-// Counts a plan's solutions by trial, sharing no reasoning or arithmetic with the page's own code.
+// Finds solutions and ways by trial, sharing no reasoning or arithmetic with the page's own code.
+import ./balance { Space, Weight }
 import ./fraction { Fraction }
 import ./plan { Plan }
 
@@ -35,6 +36,24 @@ fn count_from(plan: Plan, edit weights: List<Int>) -> Int {
   }
 
   count
+}
+
+// The weights of every line that balances, and that has spare wheels in some of these open spaces.
+pub fn level_fillings(spaces: [Space], mark: Fraction, spare: [Weight]) -> List<List<Int>> {
+  var fillings: List<List<Int>> = [[]]
+  for space in spaces {
+    fillings = fillings.flat_map(start => {
+      choices: List<Int> = match space {
+        :open => spare.map(weight => Int(weight)).filter(weight => not start.has(weight)) + [0]
+        :crossed => [0]
+        :wheel(weight) => [weight]
+      }
+
+      choices.map(weight => start + [weight])
+    })
+  }
+
+  fillings.filter(weights => is_level(weights, mark))
 }
 
 // A column that's already heavy at the bottom only gets more so as the rows go on.

@@ -7,7 +7,11 @@ pub data Fraction { numerator: Int, denominator: Int } where numerator >= 0 and 
 pub fn Fraction.whole(self) -> Int { @numerator / @denominator }
 
 // The numerator of what's left after the whole part.
-pub fn Fraction.rest(self) -> Int { @numerator % @denominator }
+pub fn Fraction.rest(self) -> Int {
+  claim 0 <= result < @denominator and @whole() * @denominator + result == @numerator
+
+  @numerator % @denominator
+}
 
 // Writes a mixed number, such as "2 1/3".
 pub fn Fraction.mixed(self) -> Text {

@@ -101,6 +101,18 @@ pub fn Hint.apply(self, edit rack: Rack) {
 // A hint holds while the player only adds to the rack that it was given for, and until it has been
 // carried out.
 pub fn Hint.is_pending(self, given_for: Rack, rack: Rack) -> Bool {
+  // So what it said of every solution is still true, and a mistake that it names is still there.
+  claim if result {
+    every solution: List<Space> {
+      if rack.leads_to(solution) { given_for.leads_to(solution) }
+    }
+  }
+
+  claim if result {
+    rack.plan == given_for.plan
+      and every spot, space in given_for.spaces { space == :open or rack.spaces[spot] == space }
+  }
+
   if rack.plan != given_for.plan or rack.is_solved() { return false }
   for spot, space in given_for.spaces {
     if space != :open and rack.spaces[spot] != space { return false }

@@ -15,6 +15,9 @@ pub fn possible_totals(rack: Rack, line: Line) -> List<Int> {
     if rack.leads_to(solution) { result.has(rack.plan.weight_of(solution, line)) }
   }
 
+  // A hint gives the last of these as the most that the line can weigh.
+  claim is_rising(result)
+
   whole_load = rack.plan.whole_load()
   var taken_by_others = Set.of([0])
   prove every solution: List<Space> {
@@ -44,6 +47,12 @@ pub fn possible_totals(rack: Rack, line: Line) -> List<Int> {
   totals_by_mark(rack, line, whole_load).filter(total => taken_by_others.has(whole_load - total))
 }
 
+pub spec fn is_rising(totals: [Int]) -> Bool {
+  every later in 0..totals.size {
+    every earlier in 0..later { totals[earlier] < totals[later] }
+  }
+}
+
 fn sums_within(limit: Int, so_far: Set<Int>, totals: [Int]) -> Set<Int> {
   claim every total in totals {
     every taken in so_far {
@@ -70,6 +79,8 @@ fn totals_by_mark(rack: Rack, line: Line, whole_load: Int) -> List<Int> {
     }
   }
 
+  claim is_rising(result)
+
   spaces = rack.along(line)
   loaded = total_weight(spaces)
   step = rack.plan.mark(line).denominator
@@ -87,6 +98,7 @@ fn totals_by_mark(rack: Rack, line: Line, whole_load: Int) -> List<Int> {
 
 fn multiples_within(limit: Int, step: Int) -> List<Int> {
   require step >= 1
+  claim is_rising(result)
   claim every total in 1..=limit {
     if total % step == 0 { result.has(total) }
   }

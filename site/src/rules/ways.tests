@@ -1,5 +1,7 @@
+import ./brute_force { level_fillings }
 import ./notation { write }
-import ./samples { sample }
+import ./samples { part_way, sample }
+import ./timetable { runs }
 
 const empty = ". . . / . . . / . . ."
 
@@ -24,4 +26,17 @@ test "the ways leave out crossed spaces, and wheels that are elsewhere" {
 test "too many ways aren't passed off as all of them" {
   expect ways_to_finish(sample(empty), column(2), 2) is none
   expect ways_to_finish(sample(empty), column(2), 3) is not none
+}
+
+test "the ways are just those found by trial, each once" (seed: u16) {
+  set_time_limit(120s)
+  rack = part_way(runs[seed % runs.size], seed)
+  for line in rack.plan.lines() {
+    totals = possible_totals(rack, line)
+    expected = level_fillings(rack.along(line), rack.plan.mark(line), rack.spare())
+      .filter(weights => totals.has(weights.sum()))
+    ways = ways_to_finish(rack, line, expected.size) else panic("it found too many")
+    expect ways.map(way => way.map(Space.weight)).sorted() == expected.sorted()
+    expect ways_to_finish(rack, line, expected.size - 1) is none
+  }
 }
