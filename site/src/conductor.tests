@@ -79,3 +79,27 @@ test "a hint lists every way, and says which line each of the others spoils" {
     "So the 6 goes in space 1, the 5 goes in space 2 and spaces 3, 4 and 6 stay empty.",
   )
 }
+
+test "a hint with several ways left fills in only what they share" {
+  tab = open_tab("/")
+  load(tab, ". . x")
+  tab.click("Hint")
+
+  // Row 1 weighs at least 3 kg, and row 3 at least 1. Any one wheel could stand in the middle.
+  expect tab.is_visible("Look at row 2")
+  expect tab.texts(css(".advice p"))
+    == ["The other rows leave it at most 6 kg of the 10. That gives 4 ways to finish it."]
+  tab.click("Show me")
+  expect tab.is_visible("Whichever it is, spaces 1 and 3 stay empty.")
+  tab.click("Fill it in")
+  expect rack_of(tab) == ". . x / x . x / . . ."
+}
+
+test "a hint points out a wrong cross, and takes out nothing else" {
+  tab = open_tab("/")
+  load(tab, "2 x x")
+  tab.click("Hint")
+  expect tab.is_visible("The cross in row 1, column 2 doesn't belong there.")
+  tab.click("Take it out")
+  expect rack_of(tab) == "2 . x / . . . / . . ."
+}
