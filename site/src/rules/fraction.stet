@@ -37,6 +37,7 @@ pub proof fn dividing_by_the_gcd_reduces(top: Int, bottom: Int, gcd: Int) {
 
   claim share_no_factor(top / gcd, bottom / gcd)
 
+  // If they still shared a factor, the gcd times that would divide both, and so divide the gcd.
   prove every factor in 2..=bottom / gcd {
     top / gcd % factor != 0 or bottom / gcd % factor != 0
   } by {

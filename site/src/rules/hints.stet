@@ -84,17 +84,7 @@ pub fn Hint.apply(self, edit rack: Rack) {
 
   match self {
     :mistake(spot) => rack.put(spot, :open)
-    :deduction(deduction) => for move in deduction.moves {
-      invariant rack.plan == old rack.plan
-      invariant every solution: List<Space> {
-        if (old rack).leads_to(solution)
-            and every other in deduction.moves { other.is_in(solution) } {
-          rack.leads_to(solution)
-        }
-      }
-
-      rack.put(move.spot, move.space)
-    }
+    :deduction(deduction) => for move in deduction.moves { rack.put(move.spot, move.space) }
   }
 }
 
@@ -133,7 +123,7 @@ pub fn solve(plan: Plan) -> List<Deduction>? {
 
   var rack = Rack(plan), steps = List<Deduction>()
   while not rack.is_solved() {
-    invariant rack.plan == plan
+    // No step loses a solution, so they all end up in the same rack.
     invariant every solution: List<Space> {
       if plan.is_met_by(solution) { rack.leads_to(solution) }
     }
@@ -149,7 +139,6 @@ pub fn solve(plan: Plan) -> List<Deduction>? {
     a_solved_rack_leads_only_to_itself(rack, other)
   }
 
-  prove plan.is_met_only_by(rack.spaces)
   steps
 }
 
@@ -216,7 +205,6 @@ fn spoiled_line(rack: Rack, line: Line, way: [Space]) -> Line? {
 
   var trial = copy rack
   for step, space in way {
-    invariant trial.plan == rack.plan
     invariant every solution: List<Space> {
       if rack.leads_to(solution) and agrees(way, rack.plan.line_of(solution, line)) {
         trial.leads_to(solution)

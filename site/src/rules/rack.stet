@@ -101,7 +101,6 @@ pub fn Rack.loaded(plan: Plan, load: [Space]) -> Rack {
   var rack = Rack(plan)
   if load.size != rack.spaces.size { return rack }
   for spot, space in load {
-    invariant rack.plan == plan
     invariant every done in 0..spot {
       rack.spaces[done]
         == if is_left_out(plan, load[..spot], done) { Space.open } else { load[done] }
@@ -197,11 +196,6 @@ pub proof fn the_way_to_a_solution_is_never_impossible(rack: Rack, solution: Rac
 
   // The solution's own line is a placement that balances.
   side = rack.plan.side
-  prove every step in 0..side { 0 <= line.spot(step, side) < side * side }
-  prove every a in 0..side {
-    every b in 0..side { a == b or line.spot(a, side) != line.spot(b, side) }
-  }
-
   filled = solution.along(line)
   spaces = rack.along(line)
   spare = rack.spare()

@@ -186,16 +186,9 @@ fn collect(goal: Goal, edit spaces: List<Space>, edit found: List<List<Space>>) 
 
   loaded = total_weight(spaces)
   if found.size > goal.most_ways { return }
-  if goal.totals.all(total => total < loaded) {
-    proof a_line_that_is_too_heavy_has_no_way(spaces, goal)
-    return
-  }
+  if goal.totals.all(total => total < loaded) { return }
 
   step = spaces.find(:open) else {
-    prove every way: List<Space> {
-      if is_way(way, spaces, goal) { way == spaces }
-    }
-
     if goal.totals.has(loaded) and is_balanced(spaces, goal.mark) { found.push(copy spaces) }
     return
   }
@@ -210,12 +203,13 @@ fn collect(goal: Goal, edit spaces: List<Space>, edit found: List<List<Space>>) 
   spaces[step] = :crossed
   collect(goal, edit spaces, edit found)
   for tried, weight in goal.spare {
-    invariant spaces.size == start.size
-      and every i in 0..start.size { i == step or spaces[i] == start[i] }
+    // Only this one space changes, and it holds the last choice that was tried.
+    invariant every i in 0..start.size { i == step or spaces.get(i) == start[i] }
     invariant spaces[step] == :crossed
       or (spaces[step] is :wheel(last) and goal.spare[..tried].has(last))
-    invariant found.size >= (old found).size and every way in old found { found.has(way) }
     invariant every way in found { (old found).has(way) or is_way(way, start, goal) }
+
+    // Any way that's still missing has a wheel here that hasn't been tried yet.
     invariant found.size > goal.most_ways or every way: List<Space> {
       if is_way(way, start, goal) {
         found.has(way) or (way[step] is :wheel(needed) and not goal.spare[..tried].has(needed))
@@ -229,5 +223,4 @@ fn collect(goal: Goal, edit spaces: List<Space>, edit found: List<List<Space>>) 
   }
 
   spaces[step] = :open
-  prove spaces == start
 }

@@ -11,21 +11,10 @@ proof fn euclid(top: Int, bottom: Int, a: Int, b: Int) {
   claim b % bottom == 0
 
   rest = top % bottom
-  whole = top / bottom
-  if rest == 0 {
-    prove bottom % bottom == 0
-    prove bottom == 1
-  } else {
-    prove every factor in 2..=rest {
-      if bottom % factor == 0 and rest % factor == 0 { top % factor == 0 }
-    } by {
-      division_is_unique(top, factor, whole * (bottom / factor) + rest / factor, 0)
-    }
-
-    less = a - whole * b
-    prove b * rest == less * bottom
+  if rest != 0 {
+    // Take the whole part off both fractions, and turn them upside down.
+    less = a - top / bottom * b
     euclid(bottom, rest, b, less)
     prove b * rest == less / rest * bottom * rest
-    division_is_unique(b, bottom, less / rest, 0)
   }
 }

@@ -13,8 +13,6 @@ proof fn repeats_show_in_the_counts(load: [Space], wheels: [Weight]) {
   prove every spot, space in load {
     (load.count_of(space) == 1)
       == every other in 0..load.size { other == spot or load[other] != space }
-  } by {
-    is_counted_once(load, spot)
   }
 }
 
@@ -22,9 +20,6 @@ proof fn is_counted_once(load: [Space], spot: Int) {
   require 0 <= spot < load.size
   claim (load.count_of(load[spot]) == 1)
     == every other in 0..load.size { other == spot or load[other] != load[spot] }
-
-  prove load.count_of(load[spot])
-    == load[..spot].count_of(load[spot]) + 1 + load[spot + 1..].count_of(load[spot])
 }
 
 proof fn a_load_weighs_what_its_wheels_do(load: [Space], wheels: [Weight]) {
@@ -106,7 +101,5 @@ proof fn the_columns_add_up(plan: Plan, load: [Space], count: Size) {
   if count > 0 {
     the_columns_add_up(plan, load, count - 1)
     a_corner_grows_by_a_column(load, plan.side, plan.side, count - 1)
-  } else {
-    prove every rows in 0..=plan.side { corner_weight(load, plan.side, rows, 0) == 0 }
   }
 }

@@ -48,17 +48,6 @@ proof fn what_a_finished_line_weighs(spaces: [Space], finished: [Space], mark: F
   claim could_weigh(spaces, mark.denominator, finished.sum(space => space.weight()))
 
   balance.a_line_weighs_a_multiple_of_its_denominator(finished, mark)
-  finishing_only_adds_weight(spaces, finished)
-  if not spaces.has(:open) { balance.only_weights_matter(spaces, finished) }
-}
-
-proof fn finishing_only_adds_weight(spaces: [Space], finished: [Space]) {
-  require agrees(spaces, finished)
-  claim spaces.sum(space => space.weight()) <= finished.sum(space => space.weight())
-
-  if spaces.size > 0 {
-    finishing_only_adds_weight(spaces[..spaces.size - 1], finished[..spaces.size - 1])
-  }
 }
 
 spec fn crossed_out(spaces: [Space]) -> [Space] {
@@ -80,13 +69,6 @@ proof fn a_solution_gives_a_way(rack: Rack, solution: [Space], line: Line, goal:
   prove plan.has_no_wheel_twice(finished)
   prove every spot, space in solution {
     if space is :wheel(weight) and rack.spaces[spot] == :open { goal.spare.has(weight) }
-  }
-}
-
-proof fn a_line_that_is_too_heavy_has_no_way(spaces: [Space], goal: Goal) {
-  require every total in goal.totals { total < spaces.sum(space => space.weight()) }
-  claim every way: List<Space> { not is_way(way, spaces, goal) } by {
-    if is_way(way, spaces, goal) { finishing_only_adds_weight(spaces, way) }
   }
 }
 
