@@ -22,7 +22,11 @@ pub fn Logbook.current_run(self) -> Run {
 }
 
 // Only the latest extra run is kept.
-pub fn Logbook.extra_run(self) -> Run? { timetable.extra_run(try notation.parse(@extra)) }
+pub fn Logbook.extra_run(self) -> Run? {
+  claim if result is some(run) { run.plan.is_met_only_by(run.answer) }
+
+  timetable.extra_run(try notation.parse(@extra))
+}
 
 // Saved text could be anything, so it's loaded a space at a time, by the rack's own rules.
 pub fn Logbook.attempt_at(self, run: Run) -> Attempt {
