@@ -32,34 +32,68 @@ or already does, may yet be wrong for the rack as a whole.
 
 ## What's proved
 
-These hold for every call that returns.
+These hold for every call that returns. That calls end, and don't panic, is only tested.
+
+**The rack**
 
 - A rack never holds a wheel twice, or one that isn't listed. The dock has just the listed wheels
   that aren't in the rack.
 - A move sets its space, unless its wheel isn't listed, and changes no other but the one that the
-  wheel came from.
+  wheel came from. That one gets any wheel that was in the way, and is otherwise left open.
+- A rack that's loaded from a list of spaces has all of them, except a wheel that isn't listed or
+  that comes again later. A list of the wrong size gives an empty rack. Taking the crosses off for
+  the ride moves no wheel.
+- The player's rack always has its run's plan.
+
+**Balance**
+
 - A line is called balanced exactly when it has some weight and its center of mass equals its mark.
+  A row is read from the left and a column from the top, each against its own mark.
 - A rack counts as finished exactly when every listed wheel is in it and every line balances.
 - A line is called impossible exactly when no placement of the remaining wheels balances it. It's
   said to need a crossed space only when that's so.
 - If a player's wheels are all where some solution has them, no line is called impossible, whatever
   is crossed out.
+- The seesaw's working has each wheel on its own side of the mark, with its exact distance, and each
+  side's exact total. The tilt is zero when the totals are equal. Otherwise it's toward the larger,
+  by at least three tenths of a full tilt.
+
+**Runs and hints**
+
+- Every run's answer meets its plan, so every run can be solved.
+- A plan that the hints can reason out has exactly one solution. That an extra run can be reasoned
+  out is checked at run time, whenever one is made or read back, and one that can't is never opened.
+- A deduction lists the weight and the way that its line has in every solution that fits the rack,
+  and never rules that way out. Each way that it lists balances. It settles at least one open space,
+  and only as all of those solutions have it.
+- In a run with one solution, a wheel or a cross is called a mistake only if the solution doesn't
+  have it. No deduction is offered while the rack has a mistake.
+
+**The logbook**
+
+- Recording a run stores its rack, and leaves the rack of every other timetabled run alone. It marks
+  the run delivered only if the rack is finished, and takes no such mark away.
+- A stored rack comes back as it was, provided that its text reads back, which is only tested.
 
 ## What's only tested
 
-- Which spaces and which mark belong to each row and column, since the claims share that code.
-- That a puzzle has one solution, and can be reasoned out. A separate count by trial checks all
-  twelve runs and nine generated ones. Each extra run is checked as it's made, by the hints' own
-  reasoning.
-- The hints, the seesaw's working and tilt, and saving.
+- That the twelve timetabled runs can be reasoned out, and so have one solution each. A test does all
+  twelve, and a separate count by trial checks them and nine generated ones.
+- That the hints never run out, that they list no way twice or with a wheel that isn't on the dock,
+  and that the generator finds a run. So is which line a ruled-out way is said to spoil.
+- That the tram leaves only with a finished load, and that the selected line, the cursor and the held
+  wheel belong to the current run. These are checked after every event of every page test.
+- Keeping the logbook in the browser.
 - All that the page draws and does. Page tests read back the marks, verdicts, sums, hints and ride,
-  and try interrupted drags, the keys, two tabs, full storage and a phone's screen.
+  and try interrupted drags, the keys, two tabs, full storage and a phone's screen. One plays beside
+  a plain model, through undo, reloads and changes of run.
 
 ## The code
 
 | In site/src | What it has |
 |-|-|
-| rules/ | Plain values and functions. balance, verdict and rack keep the rules and have the claims. ways, hints and generator reason about puzzles |
+| rules/ | Plain values and functions, with their claims. balance, verdict and rack keep the rules, and `Plan.is_met_by` says what a solution is. ways, hints and generator reason about puzzles |
+| rules/proofs/ | Lemmas that those claims need |
 | game, carrying, keys, conductor, journey | The state: the rack, a drag, the keyboard, a hint and the ride |
 | views/ | The markup, with each file's styles beside it |
 
