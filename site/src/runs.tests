@@ -116,3 +116,26 @@ test "a saved extra run that has several solutions isn't opened" {
   tab.click("Close")
   expect tab.is_visible("4 wheels · 10 kg")
 }
+
+test "a move in a tab that's still on an older extra run doesn't erase the newer one" {
+  set_time_limit(120s)
+  older = open_tab("/")
+  older.click(css("#timetable"))
+  older.click("New 4 × 4")
+  expect becomes_true(10s, () => older.is_visible("7 wheels · 28 kg"))
+  newer = open_tab("/")
+  newer.click(css("#timetable"))
+  newer.click("New 5 × 5")
+  expect becomes_true(10s, () => newer.is_visible("9 wheels · 45 kg"))
+  load(newer, "1 2 3")
+  choose_run(newer, 1)
+  wait(1s)
+
+  load(older, "x")
+  wait(1s)
+  older.reload()
+  expect rack_of(older).starts_with("x . . . /")
+  newer.click(css("#timetable"))
+  newer.click("Back to my extra run")
+  expect rack_of(newer).starts_with("1 2 3 . . /")
+}
