@@ -57,8 +57,9 @@ pub fn Logbook.run_after(self, run: Run) -> Run? {
 pub fn Logbook.record(edit self, attempt: Attempt) {
   claim @current == attempt.run.id() and @racks.get(@current) == notation.write(attempt.rack.spaces)
 
-  // Work on one run never costs the player their rack for another in the timetable.
-  claim every id in scheduled_ids { id == @current or @racks.get(id) == (old @racks).get(id) }
+  // Work on one run never costs the player their rack for another, or their extra run.
+  claim every id: Text { id == @current or @racks.get(id) == (old @racks).get(id) }
+  claim @extra == old @extra
 
   // A run is delivered by finishing it, and in no other way.
   claim every id: Text {
