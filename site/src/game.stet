@@ -104,6 +104,11 @@ pub fn open(next: Run) {
   save()
 }
 
+pub fn open_new_extra(next: Run) {
+  @saved.change(book => book.replace_extra(next))
+  open(next)
+}
+
 fn resume(kept: Attempt) {
   @attempt = kept
   @history.clear()

@@ -16,16 +16,34 @@ pub data Logbook {
 
 pub Logbook is Json
 
+// This may be an extra run that another tab has replaced, if the player has gone on with it.
 pub fn Logbook.current_run(self) -> Run {
-  if @current == @extra and @extra_run() is some(extra) { return extra }
-  runs.first_where(run => run.id() == @current) else runs[0]
+  runs.first_where(run => run.id() == @current) else read_extra(@current) else runs[0]
 }
 
 // Only the latest extra run is kept.
 pub fn Logbook.extra_run(self) -> Run? {
   claim if result is some(run) { run.plan.is_met_only_by(run.answer) }
 
-  timetable.extra_run(try notation.parse(@extra))
+  read_extra(@extra)
+}
+
+fn read_extra(id: Str) -> Run? {
+  claim if result is some(run) { run.plan.is_met_only_by(run.answer) }
+
+  timetable.extra_run(try notation.parse(id))
+}
+
+pub fn Logbook.replace_extra(edit self, run: Run) {
+  claim @extra == run.id() and @delivered == old @delivered
+
+  // It costs the player the last extra run's rack, and no other.
+  claim every id: Text { id == old @extra or @racks.get(id) == (old @racks).get(id) }
+  claim every id in scheduled_ids { @racks.get(id) == (old @racks).get(id) }
+
+  // An extra run may happen to have the load of a timetabled one, and then shares its rack.
+  if not scheduled_ids.has(@extra) { _ = @racks.swap_remove(@extra) }
+  @extra = run.id()
 }
 
 // Saved text could be anything, so it's loaded a space at a time, by the rack's own rules.
@@ -69,12 +87,6 @@ pub fn Logbook.record(edit self, attempt: Attempt) {
   }
 
   (run, rack) = (attempt.run, attempt.rack)
-  if run.number() is none {
-    // An extra run may happen to have the load of a timetabled one, and then shares its rack.
-    if not scheduled_ids.has(@extra) { _ = @racks.swap_remove(@extra) }
-    @extra = run.id()
-  }
-
   @current = run.id()
   @racks[run.id()] = notation.write(rack.spaces)
   if rack.is_solved() and not @is_delivered(run) { @delivered.push(run.id()) }

@@ -21,8 +21,9 @@ test "a new extra run replaces the last one" {
   var book = Logbook {}
   for load in [". 1 2 / . 3 . / 4 . .", "2 . 1 / . 3 . / 5 4 ."] {
     extra = timetable.extra_run(spaces(load)) else panic("it has a plan")
+    book.replace_extra(extra)
     book.record(Attempt(extra))
-    expect book.current_run() == extra and book.racks.size == 1
+    expect book.current_run() == extra and book.extra_run() == extra and book.racks.size == 1
   }
 }
 
@@ -38,7 +39,9 @@ test "an extra run that happens to have a timetabled load doesn't take that rack
   var book = Logbook {}
   book.record(Attempt(runs[4], runs[4].answer))
   for load in [runs[4].answer, spaces(". 1 2 / . 3 . / 4 . .")] {
-    book.record(book.attempt_at(timetable.extra_run(load) else panic("it's a fair puzzle")))
+    extra = timetable.extra_run(load) else panic("it's a fair puzzle")
+    book.replace_extra(extra)
+    book.record(book.attempt_at(extra))
   }
 
   expect book.attempt_at(runs[4]).rack.is_solved()

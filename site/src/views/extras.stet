@@ -14,7 +14,7 @@ pub view Extras(on.open) {
     loop {
       _ = await Window.next_frame()
       run = generator.try_once(grade, edit rng) else continue
-      game.open(run)
+      game.open_new_extra(run)
       return on.open()
     }
   }
