@@ -1,6 +1,9 @@
 // Choosing runs, and what's kept between visits.
+import json
 import test_tabs { becomes_true, css, open_tab, wait }
 import ./player { choose_run, figures, load, place, rack_of, space }
+import ./rules/logbook { Logbook }
+import ./rules/timetable { Run, runs }
 
 with test_tabs
 
@@ -138,4 +141,30 @@ test "a move in a tab that's still on an older extra run doesn't erase the newer
   newer.click(css("#timetable"))
   newer.click("Back to my extra run")
   expect rack_of(newer).starts_with("1 2 3 . . /")
+}
+
+test "the last arrival's offer of an extra run asks before it erases one that's under way" {
+  set_time_limit(120s)
+  tab = open_tab("/")
+  tab.set_reduced_motion(true)
+  var book = Logbook { extra: ". 1 2 . 3 . 4 . .", delivered: runs[1..].map(Run.id) }
+  book.racks[book.extra] = "x 1 2 . . . . . ."
+  tab.store(:local, "logbook", json.encode(book))
+  load(tab, "2 1 . / . 3 . / . . 4")
+  wait(2s)
+  tab.click("New 4 × 4")
+  wait(2s)
+  expect tab.is_visible("Replace your extra run?")
+
+  if each(true, false) {
+    tab.click("Replace it")
+    expect becomes_true(10s, () => tab.is_visible("7 wheels · 28 kg"))
+  } else {
+    // A player who has said no can still change their mind, and is asked again.
+    for button in ["Keep it", "New 4 × 4", "Keep it"] { tab.click(button) }
+    wait(2s)
+    tab.click(css("#timetable"))
+    tab.click("Back to my extra run")
+    expect rack_of(tab) == "x 1 2 / . . . / . . ."
+  }
 }
