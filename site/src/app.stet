@@ -1,6 +1,8 @@
+import widgets/dialog
 import widgets/tooltips
 import ./journey
 import ./keys
+import ./rules/logbook { Logbook }
 import ./views/advice { Advice }
 import ./views/dock { Dock }
 import ./views/masthead { Masthead }
@@ -9,6 +11,11 @@ import ./views/seesaw { Seesaw }
 import ./views/tools { Tools }
 import ./views/tram { Tram }
 import ./views/valley { Valley }
+
+// Only the player can give up an extra run that they've begun and haven't finished.
+claim before Logbook.replace_extra(_, _) {
+  Logbook.is_extra_under_way returned false or dialog.confirm returned true
+}
 
 view Page() {
   <div class="page" on.keydown={keys.press_on_page(event)}>

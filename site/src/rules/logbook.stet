@@ -1,7 +1,9 @@
 // What's kept between visits. Runs are named by their ids, and racks are in the notation.
 import json { Json }
 import ./attempt { Attempt }
+import ./balance { Space }
 import ./notation
+import ./plan { Plan }
 import ./rack { Rack }
 import ./timetable { Run, runs }
 
@@ -34,6 +36,14 @@ fn read_extra(id: Str) -> Run? {
   timetable.extra_run(try notation.parse(id))
 }
 
+// Whether a new extra run would cost the player any work. This doesn't reason the run out, so it's
+// quick.
+pub fn Logbook.is_extra_under_way(self) -> Bool {
+  plan = Plan.for_load(notation.parse(@extra) else []) else return false
+  rack = Rack.loaded(plan, @spaces_of(@extra))
+  not rack.is_untouched() and not rack.is_solved()
+}
+
 pub fn Logbook.replace_extra(edit self, run: Run) {
   claim @extra == run.id() and @delivered == old @delivered
 
@@ -59,7 +69,11 @@ pub fn Logbook.attempt_at(self, run: Run) -> Attempt {
     }
   }
 
-  Attempt(run, notation.parse(@racks.get(run.id()) else "") else [])
+  Attempt(run, @spaces_of(run.id()))
+}
+
+fn Logbook.spaces_of(self, id: Str) -> List<Space> {
+  notation.parse(@racks.get(id) else "") else []
 }
 
 pub fn Logbook.is_delivered(self, run: Run) -> Bool { @delivered.has(run.id()) }

@@ -46,3 +46,18 @@ test "an extra run that happens to have a timetabled load doesn't take that rack
 
   expect book.attempt_at(runs[4]).rack.is_solved()
 }
+
+test "an extra run is under way from its first move until it's finished, on any try" {
+  extra = timetable.extra_run(spaces(". 1 2 / . 3 . / 4 . .")) else panic("it's a fair puzzle")
+  var book = Logbook {}
+  expect not book.is_extra_under_way()
+  book.replace_extra(extra)
+  var answers = List<Bool>()
+  for load in [". . . . . . . . .", "x . . . . . . . .", ". 1 2 . 3 . 4 . .", ". 2 1 . 3 . 4 . ."] {
+    book.record(Attempt(extra, spaces(load)))
+    book.record(Attempt(runs[0], spaces("2 . . . . . . . .")))
+    answers.push(book.is_extra_under_way())
+  }
+
+  expect answers == [false, true, false, true]
+}
