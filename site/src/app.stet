@@ -29,6 +29,7 @@ view Page() {
     </svg>
     <Masthead/>
     if journey.progress is some(progress) { <Ride progress={progress}/> } else { <Dairy/> }
+    <dialog.ConfirmDialog/>
     <tooltips.Tooltips/>
   </div>
 }

@@ -168,3 +168,17 @@ test "the last arrival's offer of an extra run asks before it erases one that's 
     expect rack_of(tab) == "x 1 2 / . . . / . . ."
   }
 }
+
+test "the timetable asks too, and Escape keeps both the extra run and the timetable" {
+  tab = open_tab("/")
+  var book = Logbook { extra: ". 1 2 . 3 . 4 . ." }
+  book.racks[book.extra] = "x . . . . . . . ."
+  tab.store(:local, "logbook", json.encode(book))
+  tab.click(css("#timetable"))
+  tab.click("New 5 × 5")
+  expect tab.is_visible("Replace your extra run?")
+  tab.press("escape")
+  wait(2s)
+  tab.click("Back to my extra run")
+  expect rack_of(tab) == "x . . / . . . / . . ."
+}

@@ -1,5 +1,6 @@
 // The buttons that make a new puzzle. The search stops if they leave the screen.
 import random
+import widgets/dialog
 import ../game
 import ../rules/generator { Grade }
 
@@ -10,6 +11,11 @@ pub view Extras(on.open) {
     restart on @wanted
 
     grade = @wanted else return
+    if game.logbook.is_extra_under_way() and not await ask_to_replace() {
+      @wanted = none
+      return
+    }
+
     var rng = random.new(Random.bytes(8).load_le64(0))
     loop {
       _ = await Window.next_frame()
@@ -26,4 +32,14 @@ pub view Extras(on.open) {
       </button>
     }
   </div>
+}
+
+fn ask_to_replace() -> Bool {
+  await dialog.confirm(
+    "Replace your extra run?",
+    detail: "You haven't finished it, and only the latest extra run is kept.",
+    accept: "Replace it",
+    decline: "Keep it",
+    is_destructive: true,
+  )
 }
