@@ -32,6 +32,16 @@ test "the hand, the selection and the history don't follow to a smaller rack" {
   expect rack_of(tab) == "x . . / . . . / . . ."
 }
 
+test "an emptied rack can be brought back after choosing the run that's already open" {
+  tab = open_tab("/")
+  load(tab, "2 1")
+  tab.click("Empty the rack")
+  choose_run(tab, 1)
+  expect tab.is_enabled("Undo")
+  tab.click("Undo")
+  expect rack_of(tab) == "2 1 . / . . . / . . ."
+}
+
 test "the timetable shows what's begun and delivered, even after the rack is emptied" {
   tab = open_tab("/")
   load(tab, "2 1 . / . 3 . / . . 4")
