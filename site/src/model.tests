@@ -22,17 +22,27 @@ const bare = List.filled(9, Space.open)
 
 type Spot = Int where 0 <= it < 9
 type Digit = Int where 1 <= it <= 5
-type Step = wheel(Spot, Digit) | cross(Spot) | clear(Spot) | undo | redo | switch_run | reload
+
+type Step =
+  | wheel(Spot, Digit)
+  | cross(Spot)
+  | clear(Spot)
+  | undo
+  | redo
+  | switch_run
+  | same_run
+  | reload
 
 fn draw_step(edit rng: random.Rng) -> Step {
   spot = Spot(rng.below(9))
-  match rng.below(15) {
+  match rng.below(16) {
     0 | 1 => :cross(spot)
     2 => :clear(spot)
     3 | 4 => :undo
     5 | 6 => :redo
     7 => :switch_run
     8 => :reload
+    9 => :same_run
     else => :wheel(spot, rng.below(5) + 1)
   }
 }
@@ -53,6 +63,7 @@ fn Model.take_step(edit self, step: Step) {
     :undo => if @past.pop() is some(earlier) { @future.push(replace(edit @rack, earlier)) }
     :redo => if @future.pop() is some(later) { @past.push(replace(edit @rack, later)) }
     :switch_run => self = Model { run: 1 - @run, rack: @other_rack, other_rack: @rack }
+    :same_run => {}
     :reload => self = Model { ..self, past: [], future: [] }
   }
 }
@@ -84,7 +95,7 @@ fn Model.verdict(self, line: Int) -> Text {
   if level_fillings(uncrossed, mark, @dock()).size > 0 { "!" } else { "i" }
 }
 
-test "the rack, the dock and the tags agree with a plain model" {
+test "the rack, its history, the dock and the tags agree with a plain model" {
   set_time_limit(120s)
   tab = open_tab("/")
   var model = Model {}
@@ -101,11 +112,14 @@ test "the rack, the dock and the tags agree with a plain model" {
       :undo => tab.press_in(space(0), "ctrl+z")
       :redo => tab.press_in(space(0), "ctrl+shift+z")
       :switch_run => choose_run(tab, 2 - model.run)
+      :same_run => choose_run(tab, 1 + model.run)
       :reload => tab.reload()
     }
 
     model.take_step(step)
     expect notation.spaces(rack_of(tab)) == model.rack
+    expect tab.is_disabled("Undo") == model.past.is_empty()
+    expect tab.is_disabled("Redo") == model.future.is_empty()
     expect tab.texts(css(".place:not(.is-loaded)")) == model.dock().map(weight => "{weight}")
     expect verdicts_of(tab).replace(" ", "")
       == List.filled_by(6, line => model.verdict(line)).join("")
