@@ -110,8 +110,8 @@ pub fn open_new_extra(next: Run) {
 }
 
 fn resume(kept: Attempt) {
+  if kept != @attempt { @history.clear() }
   @attempt = kept
-  @history.clear()
   journey.return_to_dairy()
   let_go()
 }
