@@ -103,3 +103,16 @@ test "a hint points out a wrong cross, and takes out nothing else" {
   tab.click("Take it out")
   expect rack_of(tab) == "2 . x / . . . / . . ."
 }
+
+test "a hint isn't filled in over a mistake that was made after it was given" {
+  tab = open_tab("/")
+  choose_run(tab, 2)
+  for button in ["Hint", "Show me"] { tab.click(button) }
+  load(tab, "3 . . / . 5 .")
+
+  // The hint stays, so that the player can try things out beside it.
+  expect tab.is_visible("So the 3 goes in space 2 and spaces 1 and 3 stay empty.")
+  tab.click("Fill it in")
+  expect rack_of(tab) == "3 . . / . 5 . / . . ."
+  expect tab.is_visible("The 3 kg wheel in row 1, column 1 doesn't belong there.")
+}
