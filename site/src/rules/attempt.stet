@@ -18,13 +18,26 @@ pub fn Attempt.new(run: Run, load: [Space] = []) -> Attempt {
 
 pub fn Attempt.put(edit self, spot: Size, space: Space) { @rack.put(spot, space) }
 pub fn Attempt.cross_out_rest(edit self, line: Line) { @rack.cross_out_rest(line) }
-pub fn Attempt.follow(edit self, hint: Hint) { hint.apply(edit @rack) }
+
+// The player may have made any moves since the hint was given.
+pub fn Attempt.follow(edit self, hint: Hint) {
+  // A deduction is never built on a mistake.
+  claim if hint is :deduction(_) and not (old @rack).leads_to(@run.answer) { @rack == old @rack }
+
+  // Filling one in shifts nothing that the player has put down, and adds nothing that's wrong.
+  claim if hint is :deduction(step) and step.fills_in_part_of(@run.answer) {
+    every spot, was in old @rack.spaces {
+      @rack.spaces[spot] == was
+        or (was == :open and @rack.spaces[spot].weight() == @run.answer[spot].weight())
+    }
+  }
+
+  hint.apply(edit @rack)
+}
 
 pub fn Attempt.hint(self) -> Hint? {
   // A hint never fills in anything but the run's answer.
-  claim if result is some(:deduction(step)) {
-    every move in step.moves { move.is_in(@run.answer) }
-  }
+  claim if result is some(:deduction(step)) { step.fills_in_part_of(@run.answer) }
 
   hints.hint_for(@rack, @run.answer)
 }

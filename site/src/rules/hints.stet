@@ -19,6 +19,10 @@ pub spec fn Move.is_in(self, solution: [Space]) -> Bool {
   @spot < solution.size and @space.weight() == solution[@spot].weight()
 }
 
+pub spec fn Deduction.fills_in_part_of(self, solution: [Space]) -> Bool {
+  every move in @moves { move.space != :open and move.is_in(solution) }
+}
+
 // All that a deduction tells the player is true of every solution that the rack leads to.
 pub spec fn Deduction.is_sound(self, rack: Rack) -> Bool {
   @line.index < rack.plan.side
