@@ -39,7 +39,9 @@ pub fn dismiss() { @advice = none }
 pub fn follow() {
   given = @hint else return
   var next = copy game.attempt
-  next.follow(given)
+
+  // A mistake that has been made since is pointed out instead.
+  if not next.follow(given) { return ask() }
   game.change_to(next)
   dismiss()
 }

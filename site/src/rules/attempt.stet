@@ -19,8 +19,11 @@ pub fn Attempt.new(run: Run, load: [Space] = []) -> Attempt {
 pub fn Attempt.put(edit self, spot: Size, space: Space) { @rack.put(spot, space) }
 pub fn Attempt.cross_out_rest(edit self, line: Line) { @rack.cross_out_rest(line) }
 
-// The player may have made any moves since the hint was given.
-pub fn Attempt.follow(edit self, hint: Hint) {
+// The player may have made any moves since the hint was given. Returns false, and fills in no
+// deduction, if one of them is a mistake.
+pub fn Attempt.follow(edit self, hint: Hint) -> Bool {
+  claim result == (hint is :mistake(_) or (old @rack).leads_to(@run.answer))
+
   // A deduction is never built on a mistake.
   claim if hint is :deduction(_) and not (old @rack).leads_to(@run.answer) { @rack == old @rack }
 
@@ -32,7 +35,9 @@ pub fn Attempt.follow(edit self, hint: Hint) {
     }
   }
 
+  if hint is :deduction(_) and hints.first_mistake(@rack, @run.answer) is not none { return false }
   hint.apply(edit @rack)
+  true
 }
 
 pub fn Attempt.hint(self) -> Hint? {

@@ -69,11 +69,17 @@ pub fn hint_for(rack: Rack, answer: [Space]) -> Hint? {
   }
 
   if rack.is_solved() { return none }
+  if first_mistake(rack, answer) is some(spot) { return :mistake(spot) }
+  :deduction(try next_deduction(rack))
+}
+
+// The first spot with a wheel or a cross that the answer doesn't have.
+pub fn first_mistake(rack: Rack, answer: [Space]) -> Size? {
   for spot, space in rack.spaces {
-    if space != :open and space.weight() != answer[spot].weight() { return :mistake(spot) }
+    if space != :open and space.weight() != answer[spot].weight() { return spot }
   }
 
-  :deduction(try next_deduction(rack))
+  none
 }
 
 pub fn Hint.apply(self, edit rack: Rack) {
