@@ -116,3 +116,15 @@ test "a hint isn't filled in over a mistake that was made after it was given" {
   expect rack_of(tab) == "3 . . / . 5 . / . . ."
   expect tab.is_visible("The 3 kg wheel in row 1, column 1 doesn't belong there.")
 }
+
+test "a nudge gives the weights that its count of ways rests on" {
+  tab = open_tab("/")
+  choose_run(tab, 3)
+  tab.click("Hint")
+
+  // The other two columns weigh multiples of 8 and of 2, so this one's weight is odd.
+  expect tab.is_visible("Look at column 3")
+  expect tab.texts(css(".advice p")) == [
+    "The other columns leave it 1, 3, 5, 7, 9 or 11 kg of the 21. That gives 3 ways to finish it.",
+  ]
+}
