@@ -88,7 +88,7 @@ test "a hint with several ways left fills in only what they share" {
   // Row 1 weighs at least 3 kg, and row 3 at least 1. Any one wheel could stand in the middle.
   expect tab.is_visible("Look at row 2")
   expect tab.texts(css(".advice p"))
-    == ["The other rows leave it at most 6 kg of the 10. That gives 4 ways to finish it."]
+    == ["The other rows leave it 1 to 6 kg of the 10. That gives 4 ways to finish it."]
   tab.click("Show me")
   expect tab.is_visible("Whichever it is, spaces 1 and 3 stay empty.")
   tab.click("Fill it in")

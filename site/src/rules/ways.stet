@@ -15,7 +15,7 @@ pub fn possible_totals(rack: Rack, line: Line) -> List<Int> {
     if rack.leads_to(solution) { result.has(rack.plan.weight_of(solution, line)) }
   }
 
-  // A hint gives the last of these as the most that the line can weigh.
+  // A hint lists these as they come.
   claim is_rising(result)
 
   whole_load = rack.plan.whole_load()

@@ -86,9 +86,22 @@ view Replies(accept: Str, on.accept) {
   </div>
 }
 
+// Such as "2 to 10 or 12".
 fn list_totals(totals: [Int]) -> Text {
-  if totals.size > 5 { return "at most {totals[totals.size - 1]}" }
-  join_words(totals.map(total => "{total}"), "or")
+  var parts = List<Text>(), start = 0
+  for index, total in totals {
+    if totals.get(index + 1) == total + 1 { continue }
+    stretch = totals[start..index + 1]
+    if stretch.size > 2 {
+      parts.push("{stretch[0]} to {total}")
+    } else {
+      parts.append(stretch.map(weight => "{weight}"))
+    }
+
+    start = index + 1
+  }
+
+  join_words(parts, "or")
 }
 
 fn conclusion(step: Deduction) -> Text {

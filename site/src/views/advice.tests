@@ -1,7 +1,7 @@
 // The weights that a player would take these words to allow.
 fn weights_named(words: Str) -> List<Int> {
   var weights = List<Int>()
-  for part in words.replace("at most", "1 to").replace(" or ", ", ").split_text(", ") {
+  for part in words.replace(" or ", ", ").split_text(", ") {
     (first, last) = part.cut_text(" to ")
     for weight in number(first)..=number(last else first) { weights.push(weight) }
   }
