@@ -1,5 +1,7 @@
+import json
 import test_tabs { css, open_tab }
-import ./player { choose_run, load, place, rack_of, space }
+import ./player { choose_run, figures, load, place, rack_of, space }
+import ./rules/logbook { Logbook }
 
 with test_tabs
 
@@ -127,4 +129,22 @@ test "a nudge gives the weights that its count of ways rests on" {
   expect tab.texts(css(".advice p")) == [
     "The other columns leave it 1, 3, 5, 7, 9 or 11 kg of the 21. That gives 3 ways to finish it.",
   ]
+}
+
+test "a way isn't said to spoil a line that it finishes and balances" {
+  tab = open_tab("/")
+  id = "6 . . . 5 . 4 . . 7 2 . . 1 . 3"
+  var book = Logbook { current: id, extra: id }
+  book.racks[id] = ". x x x . . . x . . . x x . . ."
+  tab.store(:local, "logbook", json.encode(book))
+  tab.reload()
+  for button in ["Hint", "Show me"] { tab.click(button) }
+  expect tab.is_visible("Look at column 1")
+
+  // A lone 7 balances row 1. But with 9 kg each in rows 2 and 3, it leaves an odd 3 kg for row 4.
+  expect figures(tab, ".row-tags .tag") == ["1", "1 8/9", "2 2/9", "3 1/2"]
+  expect tab.texts(css(".ways li")) == ["6 5 × ×", "7 3 1 × spoils the rows' total"]
+  expect tab.texts(css(".advice p"))[0].starts_with(
+    "A way spoils the total if the rows could no longer weigh 28 kg between them. So the 6"
+  )
 }
