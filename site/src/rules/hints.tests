@@ -1,3 +1,4 @@
+import ./brute_force { level_fillings }
 import ./notation { spaces, write }
 import ./samples { answer, part_way, sample }
 import ./timetable { runs }
@@ -33,4 +34,26 @@ test "the hints don't run out, whichever part of a run the player has done" (see
     hint.apply(edit rack)
     expect not hint.is_pending(given_for, rack)
   }
+}
+
+test "what a way is said to spoil is where the trouble is" (seed: u16) {
+  set_time_limit(120s)
+  rack = part_way(runs[seed % runs.size], seed)
+  for line in rack.plan.lines() {
+    ways = ways_to_finish(rack, line, most_ways) else continue
+    for way in ways {
+      var trial = copy rack
+      for step, space in way { trial.put(line.spot(step, rack.plan.side), space) }
+      other = spoiled_line(rack, line, way) else continue
+      expect other != line and is_at_fault(trial, other)
+    }
+  }
+}
+
+// The line can't balance at all, or else the others leave it some weights and it can't at those.
+fn is_at_fault(rack: Rack, line: Line) -> Bool {
+  fillings = level_fillings(rack.along(line), rack.plan.mark(line), rack.spare())
+  totals = possible_totals(rack, line)
+  fillings.is_empty()
+    or (not totals.is_empty() and not fillings.any(weights => totals.has(weights.sum())))
 }
