@@ -1,6 +1,6 @@
 // The reasoning behind a hint. The same reasoning decides whether a plan is fit to be a puzzle.
 import ./balance { Space, agrees }
-import ./plan { Line, Plan }
+import ./plan { Axis, Line, Plan }
 import ./rack { Rack, a_solved_rack_leads_only_to_itself }
 import ./ways { are_all_the_ways, finishes, possible_totals, ways_to_finish }
 
@@ -9,8 +9,12 @@ const most_ways = 6
 
 pub data Move { spot: Size, space: Space }
 
-// A way to finish a line. It's ruled out if it would leave another line with no way of its own.
-pub data Way { spaces: List<Space>, spoils: Line? = none }
+// A way to finish a line. It's ruled out if it spoils something.
+pub data Way { spaces: List<Space>, spoils: Spoiled? = none }
+
+// Either a line is left with no way of its own, or else the rows, or the columns, can no longer
+// weigh the whole load between them.
+pub type Spoiled = line(Line) | total(Axis)
 
 // `moves` are what all the ways that aren't ruled out agree on.
 pub data Deduction { line: Line, totals: List<Int>, ways: List<Way>, moves: List<Move> }
@@ -171,7 +175,7 @@ fn next_deduction(rack: Rack) -> Deduction? {
   }
 
   for (line, ways) in choices {
-    tried = ways.map(spaces => Way { spaces, spoils: spoiled_line(rack, line, spaces) })
+    tried = ways.map(spaces => Way { spaces, spoils: spoiled_by(rack, line, spaces) })
     if deduce(rack, line, tried) is some(found) { return found }
   }
 
@@ -203,7 +207,7 @@ fn deduce(rack: Rack, line: Line, take ways: List<Way>) -> Deduction? {
   Deduction { line, totals: possible_totals(rack, line), ways, moves }
 }
 
-fn spoiled_line(rack: Rack, line: Line, way: [Space]) -> Line? {
+fn spoiled_by(rack: Rack, line: Line, way: [Space]) -> Spoiled? {
   proved require finishes(way, rack, line)
 
   // A way is only ruled out if no solution has it.
@@ -224,5 +228,6 @@ fn spoiled_line(rack: Rack, line: Line, way: [Space]) -> Line? {
     trial.put(line.spot(step, rack.plan.side), space)
   }
 
-  rack.plan.lines().first_where(other => ways_to_finish(trial, other, 0) is not none)
+  stuck = try rack.plan.lines().first_where(other => ways_to_finish(trial, other, 0) is not none)
+  if possible_totals(trial, stuck).is_empty() { :total(stuck.axis) } else { :line(stuck) }
 }

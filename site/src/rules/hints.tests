@@ -44,8 +44,11 @@ test "what a way is said to spoil is where the trouble is" (seed: u16) {
     for way in ways {
       var trial = copy rack
       for step, space in way { trial.put(line.spot(step, rack.plan.side), space) }
-      other = spoiled_line(rack, line, way) else continue
-      expect other != line and is_at_fault(trial, other)
+      match spoiled_by(rack, line, way) else continue {
+        :line(other) => expect other != line and is_at_fault(trial, other)
+        :total(axis) =>
+          expect not can_weigh(trial, rack.plan.lines_of(axis), rack.plan.whole_load())
+      }
     }
   }
 }
@@ -56,4 +59,17 @@ fn is_at_fault(rack: Rack, line: Line) -> Bool {
   totals = possible_totals(rack, line)
   fillings.is_empty()
     or (not totals.is_empty() and not fillings.any(weights => totals.has(weights.sum())))
+}
+
+// Whether these lines could weigh this much between them, going by their denominators.
+fn can_weigh(rack: Rack, lines: [Line], kilograms: Int) -> Bool {
+  line = lines.first() else return kilograms == 0
+  loaded = rack.along(line).sum(Space.weight)
+  if not rack.along(line).has(:open) { return can_weigh(rack, lines[1..], kilograms - loaded) }
+  for share in max(loaded, 1)..=kilograms {
+    if share % rack.plan.mark(line).denominator != 0 { continue }
+    if can_weigh(rack, lines[1..], kilograms - share) { return true }
+  }
+
+  false
 }

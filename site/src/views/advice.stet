@@ -4,6 +4,7 @@ import ../game
 import ../journey
 import ../rules/hints { Deduction, Way }
 import ../rules/notation
+import ../rules/plan { Axis }
 import ./cheese { CheeseIcon }
 
 pub view Advice() {
@@ -58,8 +59,13 @@ view Ways(step: Deduction) {
     for index, way in step.ways key index { <WayStrip way={way}/> }
   </ul>
   <p>
-    if step.ways.any(way => way.spoils is not none) {
-      "A gray way leaves another line with none of its own. "
+    if step.ways.any(way => way.spoils is some(:line(_))) {
+      "A way spoils a line if it leaves that line with no way of its own. "
+    }
+    for axis in Axis.all {
+      if step.ways.any(way => way.spoils == :total(axis)) {
+        "A way spoils the total if the {axis.name}s could no longer weigh {game.plan.whole_load()} kg between them. "
+      }
     }
     {conclusion(step)}
   </p>
@@ -75,7 +81,11 @@ view WayStrip(way: Way) {
         </span>
       }
     </div>
-    if way.spoils is some(line) { <small>"spoils {line.name()}"</small> }
+    match way.spoils {
+      none => {}
+      some(:line(line)) => <small>"spoils {line.name()}"</small>
+      some(:total(axis)) => <small>"spoils the {axis.name}s' total"</small>
+    }
   </li>
 }
 
