@@ -68,6 +68,17 @@ test "a slow tap still picks a wheel" {
   expect tab.is_visible("Now pick a space for the 2 kg wheel.")
 }
 
+test "an unsteady click puts the held wheel in place of another" {
+  tab = open_tab("/")
+  place(tab, 3, 4)
+  tab.click("2 kg wheel")
+  tab.point_at(space(4), 20.0, 20.0)
+  tab.pointer_down()
+  tab.point_at(space(4), 28.0, 20.0)
+  tab.pointer_up()
+  expect rack_of(tab) == ". . . / . 2 . / . . ."
+}
+
 test "a drag that's still going when the tram leaves takes nothing off it" {
   tab = open_tab("/")
   tab.set_reduced_motion(true)
