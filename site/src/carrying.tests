@@ -1,4 +1,4 @@
-import test_tabs { css, open_blank_tab, open_tab, wait }
+import test_tabs { BrowserTab, css, open_blank_tab, open_tab, wait }
 import ./player { load, place, rack_of, space }
 
 with test_tabs
@@ -77,6 +77,46 @@ test "an unsteady click puts the held wheel in place of another" {
   tab.point_at(space(4), 28.0, 20.0)
   tab.pointer_up()
   expect rack_of(tab) == ". . . / . 2 . / . . ."
+}
+
+fn press_slipping(tab: BrowserTab, pressed: Str, pixels: F64, is_finger: Bool) {
+  if is_finger {
+    tab.finger_down(pressed, 30.0, 30.0)
+    tab.finger_move(pressed, 30.0 + pixels, 30.0)
+    tab.finger_up()
+  } else {
+    tab.point_at(pressed, 30.0, 30.0)
+    tab.pointer_down()
+    tab.point_at(pressed, 30.0 + pixels, 30.0)
+    tab.pointer_up()
+  }
+
+  wait(400ms)
+}
+
+test "a press that slips within its place does just what a steady one does" {
+  set_time_limit(120s)
+  is_finger = each(false, true)
+  tab = open_blank_tab()
+  if is_finger { tab.add_touch_screen() }
+  tab.visit("/")
+
+  // Each wheel is pressed with an empty hand, with itself in hand, and with the other one.
+  wheels: List<Text> = ["2 kg wheel", space(4)]
+  for hand in 0..=wheels.size {
+    for pressed in wheels {
+      var screens = List<Text>()
+      for pixels in [0.0, 8.0] {
+        // This also sends the 2 back to the dock, and lets go.
+        tab.press_in(space(4), "3")
+        if wheels.get(hand) is some(picked) { tab.click(picked) }
+        press_slipping(tab, pressed, pixels, is_finger)
+        screens.push(tab.screen())
+      }
+
+      expect screens[1] == screens[0]
+    }
+  }
 }
 
 test "a drag that's still going when the tram leaves takes nothing off it" {
