@@ -26,9 +26,9 @@ pub fn grip(weight: Weight, event: PointerEvent) {
 }
 
 fn lift(weight: Weight) {
-  game.let_go()
   @wheel = weight
-  @target = spot_at(@pointer)
+  @target = game.spot_of(weight)
+  aim()
 }
 
 fn aim() {
@@ -36,8 +36,9 @@ fn aim() {
   if spot == @target { return }
   @target = spot
 
-  // An unsteady press still counts as a click. Once the wheel has left its place, the rack takes
-  // the pointer, so that bringing it back doesn't.
+  // An unsteady press is a click and nothing more. Once the wheel has left its place, the rack
+  // takes the pointer, so that bringing it back isn't one.
+  game.let_go()
   @drag.capture_in(document.element("div#rack"))
 }
 
@@ -54,7 +55,7 @@ task call_off_at_departure {
 }
 
 fn drop() {
-  if @wheel is some(weight) {
+  if @wheel is some(weight) and spot_at(@pointer) != game.spot_of(weight) {
     if spot_at(@pointer) is some(spot) {
       game.put(spot, :wheel(weight))
     } else {

@@ -64,8 +64,11 @@ pub fn pick(weight: Weight) {
   @held = if @held == weight { none } else { weight }
 }
 
+// It's none while the wheel is on the dock.
+pub fn spot_of(weight: Weight) -> Size? { @rack.spaces.find(:wheel(weight)) }
+
 pub fn take_back(weight: Weight) {
-  if @rack.spaces.find(:wheel(weight)) is some(spot) { put(spot, :open) }
+  if spot_of(weight) is some(spot) { put(spot, :open) }
 }
 
 pub fn cross_out_rest() {
