@@ -18,7 +18,7 @@ pub live hint: Hint? = if @advice is some(advice)
 }
 
 pub fn ask() {
-  next = game.attempt.hint() else return
+  next = game.attempt.hint() else panic("an unfinished rack always has a hint")
   @shows_ways = @hint == next
   game.select(match next {
     :mistake(spot) => game.plan.line_through(spot, :row)

@@ -15,7 +15,7 @@ pub view Seesaw() {
   line = game.selected
   spaces = game.rack.along(line)
   mark = game.plan.mark(line)
-  verdict = game.verdicts.get(line) else return
+  verdict = game.verdicts[line]
 
   <section class="paper seesaw axis-{line.axis.name}" aria-label="The seesaw">
     <header>

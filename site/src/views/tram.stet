@@ -43,7 +43,7 @@ view Edges(axis: Axis) {
 }
 
 view Tag(line: Line) {
-  verdict = game.verdicts.get(line) else return
+  verdict = game.verdicts[line]
   mark = game.plan.mark(line)
 
   <button
