@@ -35,6 +35,18 @@ pub fn Attempt.follow(edit self, hint: Hint) -> Bool {
     }
   }
 
+  // All of it is filled in.
+  claim if result and hint is :deduction(step) and step.fills_in_part_of(@run.answer) {
+    every move in step.moves { @rack.spaces[move.spot] == move.space }
+  }
+
+  // Taking a mistake out opens its space, and touches no other.
+  claim if hint is :mistake(wrong) {
+    every spot, was in old @rack.spaces {
+      @rack.spaces[spot] == if spot == wrong { Space.open } else { was }
+    }
+  }
+
   if hint is :deduction(_) and hints.first_mistake(@rack, @run.answer) is not none { return false }
   hint.apply(edit @rack)
   true

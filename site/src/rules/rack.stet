@@ -142,6 +142,7 @@ pub fn Rack.without_crosses(self) -> Rack {
 
 pub fn Rack.along(self, line: Line) -> List<Space> {
   require line.index < @plan.side
+  claim result == @plan.line_of(@spaces, line)
 
   line.spaces_in(@spaces, @plan.side)
 }
