@@ -61,3 +61,17 @@ test "an extra run is under way from its first move until it's finished, on any 
 
   expect answers == [false, true, false, true]
 }
+
+// The logbook's claims are about ids, and would still hold if two runs shared one.
+expect Set.of(scheduled_ids).size == runs.size
+
+// A change to the notation could keep its round trip, and still lose every player's racks.
+test "a logbook that's already in a player's browser reads back" {
+  book = json.decode<Logbook>(
+    `{"current":"1 . 2 . 3 . . 4 5","racks":{"1 . 2 . 3 . . 4 5":"1 x . . 3 . . . ."},`
+      + `"delivered":["2 1 . . 3 . . . 4"],"extra":". 1 2 . 3 . 4 . ."}`
+  )
+  expect book.current_run() == runs[1] and book.delivered_runs() == [runs[0]]
+  expect book.attempt_at(runs[1]).rack.spaces[..5] == [:wheel(1), :crossed, :open, :open, :wheel(3)]
+  expect book.extra_run().map(Run.id) == book.extra
+}
