@@ -12,7 +12,7 @@ import ./views/tools { Tools }
 import ./views/tram { Tram }
 import ./views/valley { Valley }
 
-// Only the player can give up an extra run that they've begun and haven't finished.
+// The player is asked before the extra run that's kept is replaced while it's under way.
 claim before Logbook.replace_extra(_, _) {
   Logbook.is_extra_under_way returned false or dialog.confirm returned true
 }

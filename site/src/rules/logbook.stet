@@ -20,6 +20,8 @@ pub Logbook is Json
 
 // This may be an extra run that another tab has replaced, if the player has gone on with it.
 pub fn Logbook.current_run(self) -> Run {
+  claim runs.has(result) or result.plan.is_met_only_by(result.answer)
+
   runs.first_where(run => run.id() == @current) else read_extra(@current) else runs[0]
 }
 
