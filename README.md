@@ -8,7 +8,8 @@ and the load glides down to the village.
 - Press the tag at the end of a line to see it tip, with each weight times its distance worked out.
 - **Hint** names a line to look at, and then shows the reasoning. The **?** has the rules and the keys.
 - The timetable has twelve runs, from 3 × 3 to 6 × 6, and makes extra ones on demand. Your racks are
-  kept in the browser, but only the latest extra run is.
+  kept in the browser, but only the latest extra run is. You're asked before a new one replaces one
+  that you've begun and haven't finished.
 
 It's written in Stet, whose pages are experimental. It has been tried only in Chromium.
 
@@ -16,6 +17,16 @@ It's written in Stet, whose pages are experimental. It has been tried only in Ch
     stet test           # some page tests need Chromium
     stet prove
     stet release        # writes the site to site/dist
+
+## Questions for the owner
+
+- **Should more than one extra run be kept?** A tab that's still on a replaced one can go on with it,
+  but has no way back once it leaves, and isn't warned. Keeping them all would need a list of them.
+- **Should "Empty the rack" ask first?** Undo brings the rack back, but not after a reload, a change
+  of run or another tab's move on that run.
+- **Should a hint go for good once the run is finished?** One that was carried out by hand comes back
+  if the player undoes that, or empties the rack to where it was asked for, even on a second try.
+- **Should crosses count toward "impossible"?** They don't, as the rules below explain.
 
 ## The rules
 
@@ -29,6 +40,9 @@ The brief leaves the part that crosses play open. Here they're the player's note
 without them, and a wheel can go over one. So a line that could balance only by using a crossed space
 is told so, and isn't called impossible. Each line is judged alone, so one that "could still balance",
 or already does, may yet be wrong for the rack as a whole.
+
+A hint describes the rack as it was when it was asked for, and stays up while the player adds to it.
+If they've made a mistake since, "Fill it in" points that out instead.
 
 ## What's proved
 
@@ -67,12 +81,18 @@ These hold for every call that returns. That calls end, and don't panic, is only
   and never rules that way out. Each way that it lists balances. It settles at least one open space,
   and only as all of those solutions have it.
 - In a run with one solution, a wheel or a cross is called a mistake only if the solution doesn't
-  have it. No deduction is offered while the rack has a mistake.
+  have it. Asking for a hint on a rack with a mistake names a mistake, and gives no deduction.
+- A deduction is filled in exactly when the rack has no mistake. Then all of it is, nothing that the
+  player put down moves, and nothing wrong is added. Taking a mistake out changes only its space.
 
 **The logbook**
 
-- Recording a run stores its rack, and leaves the rack of every other timetabled run alone. It marks
-  the run delivered only if the rack is finished, and takes no such mark away.
+- Recording a run stores its rack under the run's id. It leaves every other id's rack alone, and
+  doesn't change which extra run is kept. It marks the run delivered only if the rack is finished,
+  and takes no such mark away. That the timetabled runs' ids differ is only tested.
+- Replacing the extra run erases no rack but the last extra run's, and never a timetabled one.
+- The page replaces it only after the player has said yes, or after finding that it isn't under way.
+  Telling whether it's under way is only tested, and is done before the search for the new one.
 - A stored rack comes back as it was, provided that its text reads back, which is only tested.
 
 ## What's only tested
@@ -80,13 +100,14 @@ These hold for every call that returns. That calls end, and don't panic, is only
 - That the twelve timetabled runs can be reasoned out, and so have one solution each. A test does all
   twelve, and a separate count by trial checks them and nine generated ones.
 - That the hints never run out, that they list no way twice or with a wheel that isn't on the dock,
-  and that the generator finds a run. So is which line a ruled-out way is said to spoil.
+  and that the generator finds a run. So are what a ruled-out way is said to spoil, the words for a
+  line's weights, and that a hint stays up until it's carried out.
 - That the tram leaves only with a finished load, and that the selected line, the cursor and the held
   wheel belong to the current run. These are checked after every event of every page test.
 - Keeping the logbook in the browser.
 - All that the page draws and does. Page tests read back the marks, verdicts, sums, hints and ride,
-  and try interrupted drags, the keys, two tabs, full storage and a phone's screen. One plays beside
-  a plain model, through undo, reloads and changes of run.
+  and try interrupted drags, unsteady presses, the keys, two tabs, full storage and a phone's screen.
+  One plays beside a plain model, through undo, reloads and changes of run.
 
 ## The code
 
