@@ -96,9 +96,27 @@ pub fn Hint.apply(self, edit rack: Rack) {
     }
   }
 
+  // On the way to a solution, it adds all of its moves and disturbs nothing.
+  claim if self is :deduction(step) {
+    every solution: List<Space> {
+      if (old rack).leads_to(solution) and step.fills_in_part_of(solution) {
+        (every spot, was in old rack.spaces { was == :open or rack.spaces[spot] == was })
+          and every move in step.moves { rack.spaces[move.spot] == move.space }
+      }
+    }
+  }
+
   match self {
     :mistake(spot) => rack.put(spot, :open)
-    :deduction(deduction) => for move in deduction.moves { rack.put(move.spot, move.space) }
+    :deduction(deduction) => for done, move in deduction.moves {
+      invariant every solution: List<Space> {
+        if (old rack).leads_to(solution) and deduction.fills_in_part_of(solution) {
+          every made in deduction.moves[..done] { rack.spaces[made.spot] == made.space }
+        }
+      }
+
+      rack.put(move.spot, move.space)
+    }
   }
 }
 
