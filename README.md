@@ -8,8 +8,7 @@ and the load glides down to the village.
 - Press the tag at the end of a line to see it tip, with each weight times its distance worked out.
 - **Hint** names a line to look at, and then shows the reasoning. The **?** has the rules and the keys.
 - The timetable has twelve runs, from 3 × 3 to 6 × 6, and makes extra ones on demand. Your racks are
-  kept in the browser, but only the latest extra run is. You're asked before a new one replaces one
-  that you've begun and haven't finished.
+  kept in the browser.
 
 It's written in Stet, whose pages are experimental. It has been tried only in Chromium.
 
@@ -17,16 +16,6 @@ It's written in Stet, whose pages are experimental. It has been tried only in Ch
     stet test           # some page tests need Chromium
     stet prove
     stet release        # writes the site to site/dist
-
-## Questions for the owner
-
-- **Should more than one extra run be kept?** A tab that's still on a replaced one can go on with it,
-  but has no way back once it leaves, and isn't warned. Keeping them all would need a list of them.
-- **Should "Empty the rack" ask first?** Undo brings the rack back, but not after a reload, a change
-  of run or another tab's move on that run.
-- **Should a hint go for good once the run is finished?** One that was carried out by hand comes back
-  if the player undoes that, or empties the rack to where it was asked for, even on a second try.
-- **Should crosses count toward "impossible"?** They don't, as the rules below explain.
 
 ## The rules
 
@@ -36,13 +25,41 @@ It's written in Stet, whose pages are experimental. It has been tried only in Ch
 3. **A line is called impossible only when no placement of the remaining wheels could bring it to
    its mark.** The remaining wheels are those on the dock.
 
-The brief leaves the part that crosses play open. Here they're the player's notes: a load is finished
-without them, and a wheel can go over one. So a line that could balance only by using a crossed space
-is told so, and isn't called impossible. Each line is judged alone, so one that "could still balance",
-or already does, may yet be wrong for the rack as a whole.
+Each line is judged alone, so one that "could still balance", or already does, may yet be wrong for
+the rack as a whole.
 
-A hint describes the rack as it was when it was asked for, and stays up while the player adds to it.
-If they've made a mistake since, "Fill it in" points that out instead.
+**Crosses are notes, and never count toward "impossible".** A load is finished without them, and a
+wheel can go over one. A line that could balance only by using a crossed space is told so. Hints do
+read them: they point out a wrong one, and build on the rest.
+
+**Only the latest extra run is kept.** You're asked before a new one replaces one that you've begun
+and haven't finished. A tab that's still on a replaced run keeps its rack and its Undo, and can go
+on. But it isn't warned, and has no way back once it leaves. Nor does that rack outlast a reload,
+unless this tab was the last to make a move.
+
+**"Empty the rack" doesn't ask.** Undo brings the rack back, but not after a reload, a change of run
+or another tab's move on that run.
+
+**Hints**
+
+- No hint appears unless you've just asked for help. None fills in anything that the run's solution
+  doesn't have, and hints alone can finish every run.
+- A hint points out a mistake, if there is one. Otherwise it names a line whose mark is on its first
+  or last space and that has another space open, taking rows before columns and then the lowest
+  number. "Fill it in" crosses out those other spaces, and places no wheel. Where there's no such
+  line, it compares the ways to finish one.
+- A hint describes the rack as it was when it was asked for, and stays up while you add to that rack.
+  If you've made a mistake since, "Fill it in" points that out instead.
+- It goes when it's carried out or put away, when something that was in that rack changes, or when
+  the run is finished or left. Then it stays gone, and Hint starts afresh, with the nudge.
+
+**What's in view**
+
+- A column's triangle lies wholly within that column, points at its exact mark, and hides no wheel's
+  number.
+- On a phone of 390 × 800, the selected line's name, two pulls and verdict are in view with the rack
+  and the dock. On its side, at 844 × 390, the rack, its tags and the dock are in view together, and
+  large enough for a finger. The rest may need scrolling.
 
 ## What's proved
 
