@@ -1,5 +1,5 @@
 import json
-import test_tabs { css, open_tab }
+import test_tabs { BrowserTab, css, open_tab, wait }
 import ./player { choose_run, figures, load, place, rack_of, space }
 import ./rules/logbook { Logbook }
 
@@ -147,4 +147,66 @@ test "a way isn't said to spoil a line that it finishes and balances" {
   expect tab.texts(css(".advice p"))[0].starts_with(
     "A way spoils the total if the rows could no longer weigh 28 kg between them. So the 6"
   )
+}
+
+const third_tip =
+  "Look at the denominators. A line whose mark is in sevenths weighs 7 kg, or a multiple of that."
+
+// The card has run 3's tip, and nothing else.
+fn has_the_tip(tab: BrowserTab) -> Bool {
+  tab.texts(css(".advice")) == ["The conductor says {third_tip}"]
+}
+
+test "a hint doesn't come back on a second try, and the next one begins with its nudge" {
+  set_time_limit(120s)
+  tab = open_tab("/")
+  tab.set_reduced_motion(true)
+  choose_run(tab, 3)
+  for button in ["Hint", "Show me"] { tab.click(button) }
+  expect tab.is_visible("Look at column 3") and tab.count(css(".strip")) == 3
+  load(tab, "1 6 x / 3 x 5 / 4 2 x")
+  wait(2s)
+  for button in ["See the rack", "Empty the rack"] { tab.click(button) }
+  expect has_the_tip(tab)
+  tab.click("Hint")
+  expect tab.is_visible("Look at column 3") and tab.is_visible("Show me")
+  expect tab.count(css(".strip")) == 0
+}
+
+test "a mistake that's made again isn't pointed out unasked" {
+  tab = open_tab("/")
+  choose_run(tab, 3)
+  place(tab, 5, 0)
+  tab.click("Hint")
+  expect tab.is_visible("The 5 kg wheel in row 1, column 1 doesn't belong there.")
+  tab.click("Take back the 5 kg wheel")
+  expect has_the_tip(tab)
+  if each(true, false) { place(tab, 5, 0) } else { tab.click("Undo") }
+  expect rack_of(tab) == "5 . . / . . . / . . ." and has_the_tip(tab)
+}
+
+test "a hint outlasts a wheel that's tried and taken back, but not a visit to another run" {
+  tab = open_tab("/")
+  choose_run(tab, 3)
+  tab.click("Hint")
+  place(tab, 3, 0)
+  expect tab.is_visible("Look at column 3")
+  tab.click("Take back the 3 kg wheel")
+  expect tab.is_visible("Look at column 3")
+  for run in [4, 3] { choose_run(tab, run) }
+  expect has_the_tip(tab)
+}
+
+test "another tab's move doesn't bring a hint back" {
+  tab = open_tab("/")
+  choose_run(tab, 3)
+  place(tab, 5, 0)
+  tab.click("Hint")
+  other = open_tab("/")
+  other.click("Take back the 5 kg wheel")
+  wait(1s)
+  expect has_the_tip(tab)
+  place(other, 5, 0)
+  wait(1s)
+  expect rack_of(tab) == "5 . . / . . . / . . ." and has_the_tip(tab)
 }
