@@ -7,6 +7,9 @@ data Advice { hint: Hint, given_for: Rack }
 
 var advice: Advice? = none
 
+// No hint is kept out of sight, from where it could come back.
+tested claim if @advice is some(advice) { advice.hint.is_pending(advice.given_for, game.rack) }
+
 // A deduction begins as a nudge, and shows its ways only when asked.
 pub var shows_ways = false
 
