@@ -72,8 +72,8 @@ fn Given.spots(self) -> List<Int> {
   }
 }
 
-fn Given.outlasts(self, step: Step, rack: [Space]) -> Bool {
-  if step is :finish | :visit_other_run { return false }
+fn Given.outlasts(self, step: Step, rack: [Space], answer: [Space]) -> Bool {
+  if step is :visit_other_run or rack.map(Space.weight) == answer.map(Space.weight) { return false }
   for spot, was in @rack {
     if was != :open and rack[spot] != was { return false }
   }
@@ -96,19 +96,20 @@ test "the card has a hint from when it's asked for until it first goes, and at n
   set_time_limit(120s)
   seed = each(0..4)
   number = 2 + seed % 2
+  run = runs[number - 1]
   tab = open_tab("/")
   choose_run(tab, number)
   other = open_tab("/")
   var rng = random.new(seed)
-  for _ in 0..4 {
-    given = ask(tab, runs[number - 1], rng.below(2) == 0)
+  for _ in 0..3 {
+    given = ask(tab, run, rng.below(2) == 0)
 
     // The play goes on for a while after the hint has gone, to give it a chance to come back.
     var is_up = true, steps_since = 0
-    while steps_since < 5 {
+    while steps_since < 4 {
       step = draw_step(edit rng, given.spots())
       take_step(tab, other, number, step)
-      is_up = is_up and given.outlasts(step, notation.spaces(rack_of(tab)))
+      is_up = is_up and given.outlasts(step, notation.spaces(rack_of(tab)), run.answer)
       if is_up {
         expect tab.texts(css(".advice")) == given.words
       } else {

@@ -7,18 +7,13 @@ data Advice { hint: Hint, given_for: Rack }
 
 var advice: Advice? = none
 
-// No hint is kept out of sight, from where it could come back.
+// A hint is forgotten as soon as it's spent, so there's nothing left that could come back.
 tested claim if @advice is some(advice) { advice.hint.is_pending(advice.given_for, game.rack) }
 
 // A deduction begins as a nudge, and shows its ways only when asked.
 pub var shows_ways = false
 
-pub live hint: Hint? = if @advice is some(advice)
-    and advice.hint.is_pending(advice.given_for, game.rack) {
-  advice.hint
-} else {
-  none
-}
+pub live hint: Hint? = @advice?.hint
 
 pub fn ask() {
   next = game.attempt.hint() else panic("an unfinished rack always has a hint")
@@ -38,6 +33,13 @@ pub fn show_ways() {
 }
 
 pub fn dismiss() { @advice = none }
+
+// The game calls this whenever its rack changes.
+pub fn dismiss_if_spent() {
+  if @advice is some(advice) and not advice.hint.is_pending(advice.given_for, game.rack) {
+    dismiss()
+  }
+}
 
 pub fn follow() {
   given = @hint else return

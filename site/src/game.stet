@@ -1,6 +1,7 @@
 // The run that's being loaded, and what the player can do to it.
 import storage
 import extra/undo
+import ./conductor
 import ./journey
 import ./rules/attempt { Attempt }
 import ./rules/balance { Space, Weight }
@@ -96,6 +97,7 @@ pub fn change_to(take next: Attempt) {
 
 fn after_change() {
   let_go()
+  conductor.dismiss_if_spent()
   save()
   if @rack.is_solved() { journey.depart() } else { journey.return_to_dairy() }
 }
@@ -117,6 +119,7 @@ fn resume(kept: Attempt) {
   @attempt = kept
   journey.return_to_dairy()
   let_go()
+  conductor.dismiss_if_spent()
 }
 
 // Follows another tab that has worked on the same run.
