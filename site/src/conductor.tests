@@ -210,3 +210,15 @@ test "another tab's move doesn't bring a hint back" {
   wait(1s)
   expect rack_of(tab) == "5 . . / . . . / . . ." and has_the_tip(tab)
 }
+
+test "putting a hint away reveals nothing and changes nothing" {
+  tab = open_tab("/")
+  choose_run(tab, 3)
+  tab.click("Hint")
+  if each(false, true) { tab.click("Show me") }
+  tab.click("I'll take it from here")
+  expect has_the_tip(tab) and tab.count(css(".strip")) == 0
+  expect rack_of(tab) == ". . . / . . . / . . ." and tab.is_disabled("Undo")
+  tab.click("Hint")
+  expect tab.is_visible("Show me") and tab.count(css(".strip")) == 0
+}
