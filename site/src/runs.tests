@@ -153,6 +153,24 @@ test "a move in a tab that's still on an older extra run doesn't erase the newer
   expect rack_of(newer).starts_with("1 2 3 . . /")
 }
 
+test "a tab keeps its rack and its Undo when another tab replaces its extra run" {
+  set_time_limit(120s)
+  first = open_tab("/")
+  first.click(css("#timetable"))
+  first.click("New 4 × 4")
+  expect becomes_true(10s, () => first.is_visible("7 wheels · 28 kg"))
+  load(first, "1 x")
+  second = open_tab("/")
+  second.click(css("#timetable"))
+  for button in ["New 5 × 5", "Replace it"] { second.click(button) }
+  expect becomes_true(10s, () => second.is_visible("9 wheels · 45 kg"))
+  wait(1s)
+
+  expect rack_of(first) == "1 x . . / . . . . / . . . . / . . . ."
+  first.click("Undo")
+  expect rack_of(first) == "1 . . . / . . . . / . . . . / . . . ."
+}
+
 test "the last arrival's offer of an extra run asks before it erases one that's under way" {
   set_time_limit(120s)
   tab = open_tab("/")
