@@ -10,7 +10,7 @@ var advice: Advice? = none
 // A hint is forgotten as soon as it's spent, so there's nothing left that could come back.
 tested claim if @advice is some(advice) { advice.hint.is_pending(advice.given_for, game.rack) }
 
-// A deduction begins as a nudge, and shows its ways only when asked.
+// A deduction begins as a nudge, and shows its ways, or its other reason, only when asked.
 pub var shows_ways = false
 
 pub live hint: Hint? = @advice?.hint

@@ -8,30 +8,30 @@ with test_tabs
 test "a hint nudges, then shows its ways, and then fills in what they agree on" {
   tab = open_tab("/")
   choose_run(tab, 2)
-  load(tab, ". . . / x 3 x")
+  load(tab, ". . . / x . . / x")
   tab.click("Hint")
-  expect tab.is_visible("Look at column 1") and tab.has_text(css(".seesaw h2"), "Column 1")
+  expect tab.is_visible("Look at row 2") and tab.has_text(css(".seesaw h2"), "Row 2")
   expect tab.texts(css(".advice p"))
-    == ["The other columns leave it 1 kg of the 15. That gives 1 way to finish it."]
+    == ["The other rows leave it 3 kg of the 15. That gives 1 way to finish it."]
   expect tab.count(css(".strip")) == 0
   tab.click("Show me")
-  expect tab.texts(css(".strip span")) == ["1", "×", "×"]
-  expect tab.is_visible("So the 1 goes in space 1 and space 3 stays empty.")
+  expect tab.texts(css(".strip span")) == ["×", "3", "×"]
+  expect tab.is_visible("So the 3 goes in space 2 and space 3 stays empty.")
   tab.click("Fill it in")
-  expect rack_of(tab) == "1 . . / x 3 x / x . ." and tab.is_visible("The conductor says")
+  expect rack_of(tab) == ". . . / x 3 x / x . ." and tab.is_visible("The conductor says")
   tab.click("Undo")
-  expect rack_of(tab) == ". . . / x 3 x / . . ."
+  expect rack_of(tab) == ". . . / x . . / x . ."
 }
 
 test "a hint stays while it's carried out by hand, and goes if what it rests on changes" {
   tab = open_tab("/")
   choose_run(tab, 2)
-  load(tab, ". . . / x 3 x")
+  load(tab, ". . . / x . . / x")
   tab.click("Hint")
-  place(tab, 1, 0)
-  expect tab.is_visible("Look at column 1")
+  place(tab, 3, 4)
+  expect tab.is_visible("Look at row 2")
   match each("finish", "change", "leave") {
-    "finish" => tab.click(space(6))
+    "finish" => tab.click(space(5))
     "change" => tab.click(space(3))
     else => choose_run(tab, 1)
   }
@@ -62,7 +62,11 @@ test "hints alone finish the hardest run" {
 test "a hint lists every way, and says which line each of the others spoils" {
   tab = open_tab("/")
   choose_run(tab, 12)
-  for button in ["Hint", "Show me", "Fill it in", "Hint"] { tab.click(button) }
+  for _ in 0..3 {
+    for button in ["Hint", "Show me", "Fill it in"] { tab.click(button) }
+  }
+
+  tab.click("Hint")
 
   // The columns' denominators add up to 42, so one more 11 would fit into the 55 kg.
   expect tab.is_visible("Look at column 4")
@@ -74,27 +78,22 @@ test "a hint lists every way, and says which line each of the others spoils" {
 
   // Each of these weighs 11 and has a moment of 16.
   expect tab.texts(css(".strip span")).chunks(6).map(way => way.join(" "))
-    == ["6 5 × × × ×", "7 3 1 × × ×", "8 1 2 × × ×", "8 2 × 1 × ×", "10 × × × × 1"]
-  expect tab.texts(css(".is-ruled-out small")) == List.filled(4, "spoils row 1")
+    == ["6 5 × × × ×", "7 3 1 × × ×", "8 1 2 × × ×", "8 2 × 1 × ×"]
+  expect tab.texts(css(".is-ruled-out small")) == List.filled(3, "spoils row 1")
   expect tab.has_text(
     css(".advice p"),
-    "So the 6 goes in space 1, the 5 goes in space 2 and spaces 3, 4 and 6 stay empty.",
+    "So the 6 goes in space 1, the 5 goes in space 2 and spaces 3 and 4 stay empty.",
   )
 }
 
 test "a hint with several ways left fills in only what they share" {
   tab = open_tab("/")
-  load(tab, ". . x")
-  tab.click("Hint")
-
-  // Row 1 weighs at least 3 kg, and row 3 at least 1. Any one wheel could stand in the middle.
-  expect tab.is_visible("Look at row 2")
-  expect tab.texts(css(".advice p"))
-    == ["The other rows leave it 1 to 6 kg of the 10. That gives 4 ways to finish it."]
-  tab.click("Show me")
+  choose_run(tab, 3)
+  for button in ["Hint", "Show me"] { tab.click(button) }
+  expect tab.texts(css(".ways li")) == ["× 1 ×", "× 3 ×", "× 5 ×"]
   expect tab.is_visible("Whichever it is, spaces 1 and 3 stay empty.")
   tab.click("Fill it in")
-  expect rack_of(tab) == ". . x / x . x / . . ."
+  expect rack_of(tab) == ". . x / . . . / . . x"
 }
 
 test "a hint points out a wrong cross, and takes out nothing else" {
@@ -109,13 +108,14 @@ test "a hint points out a wrong cross, and takes out nothing else" {
 test "a hint isn't filled in over a mistake that was made after it was given" {
   tab = open_tab("/")
   choose_run(tab, 2)
+  load(tab, ". . . / x . . / x")
   for button in ["Hint", "Show me"] { tab.click(button) }
   load(tab, "3 . . / . 5 .")
 
   // The hint stays, so that the player can try things out beside it.
-  expect tab.is_visible("So the 3 goes in space 2 and spaces 1 and 3 stay empty.")
+  expect tab.is_visible("So the 3 goes in space 2 and space 3 stays empty.")
   tab.click("Fill it in")
-  expect rack_of(tab) == "3 . . / . 5 . / . . ."
+  expect rack_of(tab) == "3 . . / x 5 . / x . ."
   expect tab.is_visible("The 3 kg wheel in row 1, column 1 doesn't belong there.")
 }
 
@@ -221,4 +221,56 @@ test "putting a hint away reveals nothing and changes nothing" {
   expect rack_of(tab) == ". . . / . . . / . . ." and tab.is_disabled("Undo")
   tab.click("Hint")
   expect tab.is_visible("Show me") and tab.count(css(".strip")) == 0
+}
+
+test "the hints begin with the marks on end spaces, and cross out the rest of those lines" {
+  set_time_limit(120s)
+  tab = open_tab("/")
+  choose_run(tab, 12)
+  for (line, end, others) in [
+    ("row 5", 1, "2, 3, 4, 5 and 6"),
+    ("row 6", 6, "1, 2, 3, 4 and 5"),
+    ("column 6", 6, "1, 2, 3 and 4"),
+  ] {
+    tab.click("Hint")
+    expect tab.texts(css(".advice h2, .advice p"))
+      == ["Look at {line}", "Its mark is on an end space."]
+    expect tab.texts(css(".seesaw h2"))[0].lower_ascii() == "{line} must balance at {end}"
+    tab.click("Show me")
+    expect tab.texts(css(".advice p")) == [
+      "The mark is on space {end}, and a wheel anywhere else would tip the line. So spaces {others} stay empty.",
+    ]
+    expect tab.count(css(".ways")) == 0
+    tab.click("Fill it in")
+  }
+
+  expect rack_of(tab) == ". . . . . x / ".repeat(4) + ". x x x x x / x x x x x ."
+  tab.click("Undo")
+  expect rack_of(tab) == ". . . . . . / ".repeat(4) + ". x x x x x / x x x x x ."
+}
+
+test "a mistake comes before an end mark, whether it's made before the hint or after" {
+  tab = open_tab("/")
+  choose_run(tab, 12)
+  is_after = each(false, true)
+  if is_after {
+    for button in ["Hint", "Show me"] { tab.click(button) }
+  }
+
+  tab.click(space(24))
+  tab.click(if is_after { "Fill it in" } else { "Hint" })
+  expect tab.is_visible("The cross in row 5, column 1 doesn't belong there.")
+  expect tab.count(css("#rack .cross")) == 1
+}
+
+test "an end mark's hint stays until its last cross is made by hand, and then stays gone" {
+  tab = open_tab("/")
+  choose_run(tab, 2)
+  tab.click("Hint")
+  load(tab, "1 . . / x")
+  expect tab.is_visible("Look at column 1")
+  tab.click(space(6))
+  expect tab.is_visible("The conductor says")
+  tab.click("Undo")
+  expect tab.is_visible("The conductor says")
 }

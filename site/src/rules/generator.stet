@@ -22,7 +22,8 @@ pub fn try_once(grade: Grade, edit rng: Rng) -> Run? {
 
     // A puzzle is dull if no step has two ways to choose between.
     (run, steps) = try timetable.extra_run_with_steps(load)
-    return if steps.any(step => step.ways.size > 1) { run } else { none }
+    has_a_choice = steps.any(step => step.reason is :ways(_, ways) and ways.size > 1)
+    return if has_a_choice { run } else { none }
   }
 }
 

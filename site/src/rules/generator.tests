@@ -26,6 +26,15 @@ test "a new puzzle has exactly one solution" {
   expect count_solutions(plan) == 1
 }
 
+// The hints take the end marks first, so they go another way than the generator's reasoning did.
+test "hints alone finish a new puzzle of any size" {
+  set_time_limit(120s)
+  (plan, load) = generate(each(Grade.light, Grade.middling, Grade.heavy), each(3..5))
+  var rack = Rack(plan)
+  while hints.hint_for(rack, load) is some(hint) { hint.apply(edit rack) }
+  expect rack.is_solved()
+}
+
 test "hints lead from any muddle to the solution" (seed: u8, moves: List<(u8, Space)>) {
   set_time_limit(120s)
   (plan, load) = generate(:light, seed)

@@ -16,8 +16,11 @@ pub data Way { spaces: List<Space>, spoils: Spoiled? = none }
 // weigh the whole load between them.
 pub type Spoiled = line(Line) | total(Axis)
 
-// `moves` are what all the ways that aren't ruled out agree on.
-pub data Deduction { line: Line, totals: List<Int>, ways: List<Way>, moves: List<Move> }
+// Either the line's mark is on an end space, which leaves the others empty, or else the moves are
+// what all the ways that aren't ruled out agree on.
+pub type Reason = end_mark | ways(totals: List<Int>, ways: List<Way>)
+
+pub data Deduction { line: Line, reason: Reason, moves: List<Move> }
 
 pub spec fn Move.is_in(self, solution: [Space]) -> Bool {
   @spot < solution.size and @space.weight() == solution[@spot].weight()
@@ -30,15 +33,32 @@ pub spec fn Deduction.fills_in_part_of(self, solution: [Space]) -> Bool {
 // All that a deduction tells the player is true of every solution that the rack leads to.
 pub spec fn Deduction.is_sound(self, rack: Rack) -> Bool {
   @line.index < rack.plan.side
-    and leaves_each_solution(@ways, rack, @line)
+    and @reason.is_true_of(rack, @line)
     and not @moves.is_empty()
     and (every move in @moves { rack.spaces.get(move.spot) == :open and move.space != :open })
     and every solution: List<Space> {
       if rack.leads_to(solution) {
-        @totals.has(rack.plan.weight_of(solution, @line))
-          and every move in @moves { move.is_in(solution) }
+        every move in @moves { move.is_in(solution) }
       }
     }
+}
+
+pub spec fn Reason.is_true_of(self, rack: Rack, line: Line) -> Bool {
+  require line.index < rack.plan.side
+
+  match self {
+    :end_mark => any end in 0..rack.plan.side { is_marked_end(rack.plan, line, end) }
+    :ways(totals, ways) => leaves_each_solution(ways, rack, line) and every solution: List<Space> {
+      if rack.leads_to(solution) { totals.has(rack.plan.weight_of(solution, line)) }
+    }
+  }
+}
+
+// The space that's `step` along the line is its first or its last, and the mark is exactly on it.
+pub spec fn is_marked_end(plan: Plan, line: Line, step: Int) -> Bool {
+  line.index < plan.side
+    and (step == 0 or step == plan.side - 1)
+    and plan.mark(line).numerator == (step + 1) * plan.mark(line).denominator
 }
 
 // Each way finishes the line and balances it. Each solution's way is listed, and isn't ruled out.
@@ -74,7 +94,7 @@ pub fn hint_for(rack: Rack, answer: [Space]) -> Hint? {
 
   if rack.is_solved() { return none }
   if first_mistake(rack, answer) is some(spot) { return :mistake(spot) }
-  :deduction(try next_deduction(rack))
+  :deduction(end_mark_deduction(rack) else try next_deduction(rack))
 }
 
 // The first spot with a wheel or a cross that the answer doesn't have.
@@ -147,7 +167,8 @@ pub fn Hint.is_pending(self, given_for: Rack, rack: Rack) -> Bool {
 }
 
 // The deductions that take an empty rack to a solved one. Each is forced, so a plan that has them
-// has just one solution.
+// has just one solution. They all compare ways, so that which plans are puzzles doesn't depend on
+// the shortcuts that a hint takes.
 pub fn solve(plan: Plan) -> List<Deduction>? {
   claim if result is not none {
     any answer: List<Space> { plan.is_met_only_by(answer) }
@@ -172,6 +193,26 @@ pub fn solve(plan: Plan) -> List<Deduction>? {
   }
 
   steps
+}
+
+// A mark on an end space has nothing beyond it, so a wheel anywhere else would tip the line.
+fn end_mark_deduction(rack: Rack) -> Deduction? {
+  side = rack.plan.side
+  for line in rack.plan.lines() {
+    mark = rack.plan.mark(line)
+    if mark.rest() != 0 or (mark.whole() != 1 and mark.whole() != side) { continue }
+    var moves = List<Move>()
+    for step in 0..side {
+      spot = line.spot(step, side)
+      if step + 1 != mark.whole() and rack.spaces[spot] == :open {
+        moves.push(Move { spot, space: :crossed })
+      }
+    }
+
+    if not moves.is_empty() { return Deduction { line, reason: :end_mark, moves } }
+  }
+
+  none
 }
 
 // Looks at each line alone before it tries a line's ways against the others.
@@ -222,7 +263,7 @@ fn deduce(rack: Rack, line: Line, take ways: List<Way>) -> Deduction? {
   }
 
   if moves.is_empty() { return none }
-  Deduction { line, totals: possible_totals(rack, line), ways, moves }
+  Deduction { line, reason: :ways(possible_totals(rack, line), ways), moves }
 }
 
 fn spoiled_by(rack: Rack, line: Line, way: [Space]) -> Spoiled? {

@@ -3,11 +3,49 @@ import ./notation { spaces, write }
 import ./samples { answer, part_way, sample }
 import ./timetable { runs }
 
-test "a hint starts with a line that has only one way" {
-  :deduction(step) = hint_for(sample(". . . / . . . / . . ."), spaces(answer)) else panic("no step")
-  expect step.line == Line { axis: :row, index: 1 } and step.totals == [3]
-  expect step.ways.map(way => write(way.spaces)) == ["x 3 x"]
-  expect step.moves.map(move => move.spot) == [3, 4, 5]
+test "once the end marks are done, a hint starts with a line that has only one way" {
+  :deduction(step) = hint_for(sample(". . . / x . . / x . ."), spaces(answer)) else panic("no step")
+  :ways(totals, ways) = step.reason else panic("no ways")
+  expect step.line == Line { axis: :row, index: 1 } and totals == [3]
+  expect ways.map(way => write(way.spaces)) == ["x 3 x"]
+  expect step.moves.map(move => move.spot) == [4, 5]
+}
+
+// Works from the answer and not the marks: a mark is on an end just when a lone wheel stands there.
+fn first_lone_end(rack: Rack, load: [Space]) -> (Line, List<Move>)? {
+  side = rack.plan.side
+  for axis in [Axis.row, :column] {
+    for index in 0..side {
+      spots = List.filled_by(side, step => if axis == :row {
+        index * side + step
+      } else {
+        step * side + index
+      })
+
+      [lone] = spots.filter(spot => load[spot] != :open) else continue
+      open = spots.filter(spot => spot != lone and rack.spaces[spot] == :open)
+      if (lone == spots[0] or lone == spots[side - 1]) and not open.is_empty() {
+        return (Line { axis, index }, open.map(spot => Move { spot, space: :crossed }))
+      }
+    }
+  }
+
+  none
+}
+
+test "a hint takes the first end mark that has work left, or else compares ways" (seed: u16) {
+  set_time_limit(120s)
+  run = runs[seed % runs.size]
+  var rack = part_way(run, seed)
+  while hint_for(rack, run.answer) is some(:deduction(step)) {
+    (line, moves) = first_lone_end(rack, run.answer) else {
+      expect step == next_deduction(rack)
+      return
+    }
+
+    expect step == Deduction { line, reason: :end_mark, moves }
+    Hint.deduction(step).apply(edit rack)
+  }
 }
 
 test "a wrong wheel or a wrong cross comes before any deduction" {

@@ -27,7 +27,7 @@ pub view Advice() {
       some(:mistake(spot)) => <Mistake spot={spot}/>
       some(:deduction(step)) => {
         <h2>"Look at {step.line.name()}"</h2>
-        if conductor.shows_ways { <Ways step={step}/> } else { <Nudge step={step}/> }
+        if conductor.shows_ways { <Reasoning step={step}/> } else { <Nudge step={step}/> }
       }
     }
   </section>
@@ -45,31 +45,47 @@ view Nudge(step: Deduction) {
   denominator = game.plan.mark(step.line).denominator
 
   <p>
-    if denominator > 1 {
-      "By its denominator, it weighs a multiple of {denominator} kg. "
+    match step.reason {
+      :end_mark => "Its mark is on an end space."
+      :ways(totals, ways) => {
+        if denominator > 1 {
+          "By its denominator, it weighs a multiple of {denominator} kg. "
+        }
+        "The other {step.line.axis.name}s leave it {list_totals(totals)} kg of the {game.plan.whole_load()}. "
+        "That gives {ways.size.with_noun("way", "ways")} to finish it."
+      }
     }
-    "The other {step.line.axis.name}s leave it {list_totals(step.totals)} kg of the {game.plan.whole_load()}. "
-    "That gives {step.ways.size.with_noun("way", "ways")} to finish it."
   </p>
   <Replies accept="Show me" on.accept={conductor.show_ways()}/>
 }
 
-view Ways(step: Deduction) {
+view Reasoning(step: Deduction) {
+  match step.reason {
+    :end_mark => <p>
+      "The mark is on space {game.plan.mark(step.line).mixed()}, and a wheel anywhere else would tip the line. So {list_moves(step)}."
+    </p>
+    :ways(_, ways) => <Ways step={step} ways={ways}/>
+  }
+  <Replies accept="Fill it in" on.accept={conductor.follow()}/>
+}
+
+view Ways(step: Deduction, ways: [Way]) {
+  opening = if ways.count(way => way.spoils is none) > 1 { "Whichever it is," } else { "So" }
+
   <ul class="ways">
-    for index, way in step.ways key index { <WayStrip way={way}/> }
+    for index, way in ways key index { <WayStrip way={way}/> }
   </ul>
   <p>
-    if step.ways.any(way => way.spoils is some(:line(_))) {
+    if ways.any(way => way.spoils is some(:line(_))) {
       "A way spoils a line if it leaves that line with no way of its own. "
     }
     for axis in Axis.all {
-      if step.ways.any(way => way.spoils == :total(axis)) {
+      if ways.any(way => way.spoils == :total(axis)) {
         "A way spoils the total if the {axis.name}s could no longer weigh {game.plan.whole_load()} kg between them. "
       }
     }
-    {conclusion(step)}
+    "{opening} {list_moves(step)}."
   </p>
-  <Replies accept="Fill it in" on.accept={conductor.follow()}/>
 }
 
 view WayStrip(way: Way) {
@@ -114,7 +130,8 @@ fn list_totals(totals: [Int]) -> Text {
   join_words(parts, "or")
 }
 
-fn conclusion(step: Deduction) -> Text {
+// Such as "the 3 goes in space 2 and space 1 stays empty".
+fn list_moves(step: Deduction) -> Text {
   var facts = List<Text>(), empty = List<Text>()
   for move in step.moves {
     position = game.plan.line_through(move.spot, step.line.axis.other()).index + 1
@@ -127,8 +144,7 @@ fn conclusion(step: Deduction) -> Text {
 
   if empty.size == 1 { facts.push("space {empty[0]} stays empty") }
   if empty.size > 1 { facts.push("spaces {join_words(empty, "and")} stay empty") }
-  opening = if step.ways.count(way => way.spoils is none) > 1 { "Whichever it is," } else { "So" }
-  "{opening} {join_words(facts, "and")}."
+  join_words(facts, "and")
 }
 
 fn join_words(words: [Text], conjunction: Str) -> Text {

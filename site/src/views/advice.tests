@@ -17,3 +17,5 @@ test "a nudge's words name every total, and nothing else" (gaps: List<u8>, light
   for gap in gaps { totals.push(totals[totals.size - 1] + max(Int(gap % 4), 1)) }
   expect weights_named(list_totals(totals)) == totals
 }
+
+expect list_totals([1, 2, 3, 4, 5, 6]) == "1 to 6"
