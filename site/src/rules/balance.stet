@@ -125,3 +125,26 @@ pub proof fn weight_beyond_the_mark_tips_it_further(
       >= 0
   }
 }
+
+// With the mark on an end space, every other wheel would pull the same way.
+pub proof fn a_mark_on_an_end_space_means_a_lone_wheel(spaces: [Space], mark: Fraction, end: Int) {
+  require (end == 0 or end == spaces.size - 1) and mark.numerator == (end + 1) * mark.denominator
+  require balances(spaces, mark)
+  claim every i in 0..spaces.size { i == end or spaces[i].weight() == 0 }
+
+  the_moment_lies_between_the_ends(spaces)
+}
+
+proof fn the_moment_lies_between_the_ends(spaces: [Space]) {
+  spec weight = spaces.sum(space => space.weight())
+  claim 0 <= weight <= exact_moment(spaces) <= weight * spaces.size
+  claim if exact_moment(spaces) == weight {
+    every i in 1..spaces.size { spaces[i].weight() == 0 }
+  }
+
+  claim if exact_moment(spaces) == weight * spaces.size {
+    every i in 0..spaces.size - 1 { spaces[i].weight() == 0 }
+  }
+
+  if spaces.size > 0 { the_moment_lies_between_the_ends(spaces[..spaces.size - 1]) }
+}

@@ -74,6 +74,42 @@ pub spec fn leaves_each_solution(ways: [Way], rack: Rack, line: Line) -> Bool {
     }
 }
 
+// The line's mark is on an end space, and this spot is another of its spaces, and is open.
+pub spec fn is_open_beside_end_mark(rack: Rack, line: Line, spot: Int) -> Bool {
+  any end in 0..rack.plan.side {
+    is_marked_end(rack.plan, line, end) and any step in 0..rack.plan.side {
+      step != end and spot == line.spot(step, rack.plan.side) and rack.spaces[spot] == :open
+    }
+  }
+}
+
+// No line is passed over that has a space to cross out beside an end mark: rows come before
+// columns, and lower numbers first. The moves cross out all such spaces of the line, and do nothing
+// else.
+pub spec fn takes_the_first_end_mark(step: Deduction?, rack: Rack) -> Bool {
+  (every line: Line {
+    every spot in 0..rack.spaces.size {
+      if is_open_beside_end_mark(rack, line, spot) {
+        step is some(taken)
+          and taken.reason == :end_mark
+          and (if taken.line.axis == line.axis {
+            taken.line.index <= line.index
+          } else {
+            taken.line.axis == :row
+          })
+          and if taken.line == line {
+            any move in taken.moves { move.spot == spot }
+          }
+      }
+    }
+  })
+    and if step is some(taken) and taken.reason == :end_mark {
+      every move in taken.moves {
+        move.space == :crossed and is_open_beside_end_mark(rack, taken.line, move.spot)
+      }
+    }
+}
+
 pub type Hint = mistake(spot: Size) | deduction(Deduction)
 
 // Points out a wheel or a cross that's wrong, or else gives the easiest next step.
@@ -90,6 +126,12 @@ pub fn hint_for(rack: Rack, answer: [Space]) -> Hint? {
   // No mistake is passed over, so a deduction never builds on one.
   claim if rack.plan.is_met_by(answer) and not rack.plan.is_met_by(rack.spaces) {
     (result is some(:mistake(_))) == not rack.leads_to(answer)
+  }
+
+  // An end mark comes before any other deduction, and is never missed.
+  claim if result is some(:deduction(step)) { takes_the_first_end_mark(step, rack) }
+  claim if result is none and not rack.plan.is_met_by(rack.spaces) {
+    takes_the_first_end_mark(none, rack)
   }
 
   if rack.is_solved() { return none }
@@ -195,29 +237,61 @@ pub fn solve(plan: Plan) -> List<Deduction>? {
   steps
 }
 
-// A mark on an end space has nothing beyond it, so a wheel anywhere else would tip the line.
 fn end_mark_deduction(rack: Rack) -> Deduction? {
-  side = rack.plan.side
-  for line in rack.plan.lines() {
-    mark = rack.plan.mark(line)
-    if mark.rest() != 0 or (mark.whole() != 1 and mark.whole() != side) { continue }
-    var moves = List<Move>()
-    for step in 0..side {
-      spot = line.spot(step, side)
-      if step + 1 != mark.whole() and rack.spaces[spot] == :open {
-        moves.push(Move { spot, space: :crossed })
-      }
-    }
+  claim if result is some(step) { step.is_sound(rack) }
+  claim takes_the_first_end_mark(result, rack)
 
+  for line in rack.plan.lines() {
+    moves = crosses_for_end_mark(rack, line)
     if not moves.is_empty() { return Deduction { line, reason: :end_mark, moves } }
   }
 
   none
 }
 
+// A mark on an end space has nothing beyond it, so a wheel anywhere else would tip the line.
+fn crosses_for_end_mark(rack: Rack, line: Line) -> List<Move> {
+  require line.index < rack.plan.side
+  claim every move in result {
+    move.space == :crossed and is_open_beside_end_mark(rack, line, move.spot)
+  }
+
+  claim every spot in 0..rack.spaces.size {
+    if is_open_beside_end_mark(rack, line, spot) {
+      any move in result { move.spot == spot }
+    }
+  }
+
+  claim every solution: List<Space> {
+    if rack.leads_to(solution) {
+      every move in result { move.is_in(solution) }
+    }
+  }
+
+  side = rack.plan.side
+  mark = rack.plan.mark(line)
+  end = [0, side - 1].first_where(step => mark.numerator == (step + 1) * mark.denominator)
+    else return []
+  prove every solution: List<Space> {
+    if rack.leads_to(solution) {
+      every step in 0..side { step == end or solution[line.spot(step, side)].weight() == 0 }
+    }
+  } by {
+    balance.a_mark_on_an_end_space_means_a_lone_wheel(rack.plan.line_of(solution, line), mark, end)
+  }
+
+  var moves = List<Move>()
+  for step in 0..side {
+    spot = line.spot(step, side)
+    if step != end and rack.spaces[spot] == :open { moves.push(Move { spot, space: :crossed }) }
+  }
+
+  moves
+}
+
 // Looks at each line alone before it tries a line's ways against the others.
 fn next_deduction(rack: Rack) -> Deduction? {
-  claim if result is some(step) { step.is_sound(rack) }
+  claim if result is some(step) { step.is_sound(rack) and step.reason != :end_mark }
 
   var choices = List<(Line, List<List<Space>>)>()
   for line in rack.plan.lines() {
@@ -243,7 +317,7 @@ fn next_deduction(rack: Rack) -> Deduction? {
 
 fn deduce(rack: Rack, line: Line, take ways: List<Way>) -> Deduction? {
   proved require leaves_each_solution(ways, rack, line)
-  claim if result is some(step) { step.is_sound(rack) }
+  claim if result is some(step) { step.is_sound(rack) and step.reason != :end_mark }
 
   standing = ways.filter(way => way.spoils is none)
   first = try standing.first()
