@@ -43,7 +43,11 @@ pub proof fn dividing_by_the_gcd_reduces(top: Int, bottom: Int, gcd: Int) {
   } by {
     if top / gcd % factor == 0 and bottom / gcd % factor == 0 {
       division_is_unique(top, gcd * factor, top / gcd / factor, 0)
+
+      // It divides the bottom as it does the top.
       division_is_unique(bottom, gcd * factor, bottom / gcd / factor, 0)
+
+      // But it's too large to divide the gcd.
       division_is_unique(gcd, gcd * factor, 0, gcd)
     }
   }

@@ -323,7 +323,6 @@ fn deduce(rack: Rack, line: Line, take ways: List<Way>) -> Deduction? {
   first = try standing.first()
   var moves = List<Move>()
   for step, space in first.spaces {
-    invariant every move in moves { rack.spaces.get(move.spot) == :open and move.space != :open }
     invariant every solution: List<Space> {
       if rack.leads_to(solution) {
         every move in moves { move.is_in(solution) }

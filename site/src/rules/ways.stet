@@ -207,6 +207,8 @@ fn collect(goal: Goal, edit spaces: List<Space>, edit found: List<List<Space>>) 
     invariant every i in 0..start.size { i == step or spaces.get(i) == start[i] }
     invariant spaces[step] == :crossed
       or (spaces[step] is :wheel(last) and goal.spare[..tried].has(last))
+
+    // Nothing but a way has been added.
     invariant every way in found { (old found).has(way) or is_way(way, start, goal) }
 
     // Any way that's still missing has a wheel here that hasn't been tried yet.
