@@ -41,7 +41,7 @@ test "each mark is drawn at its position" {
 
   // Row 1 balances at 1 1/3, and column 2 at 1 3/4.
   expect tab.count(css(`#rack .mark[transform="translate(83.3 86.0) rotate(0)"]`)) == 1
-  expect tab.count(css(`#rack .mark[transform="translate(112.0 125.0) rotate(90)"]`)) == 1
+  expect tab.count(css(`#rack .mark[transform="translate(120.0 125.0) rotate(90)"]`)) == 1
 }
 
 test "a full rack that doesn't balance isn't finished" {

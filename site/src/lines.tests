@@ -88,7 +88,7 @@ test "the positions, the ends and the pivots are labeled and drawn where they be
     "translate(250"
   )
   expect (tab.attribute(css(".plank"), "style") else "").contains("transform-origin: 208.3")
-  expect (tab.attribute(css(".tipped"), "style") else "").contains("transform-origin: 112px 125px")
+  expect (tab.attribute(css(".tipped"), "style") else "").contains("transform-origin: 120px 125px")
 }
 
 test "the marks, the verdicts and the working all follow to the largest run" {

@@ -8,7 +8,10 @@ import ../rules/balance { Space }
 
 // How far into its space a shelf and a column's upright are.
 const shelf_inset = 82
-const upright_inset = 8
+const upright_inset = 1
+
+// A column's triangle stands on its upright and points inward, stopping short of a wheel's number.
+const column_tip_inset = 20
 
 data Point { x: F64, y: F64 }
 
@@ -74,7 +77,7 @@ view Beam(line: Line, side: Int) {
     />
     :column => <rect
       class="upright"
-      x={across + upright_inset - 3}
+      x={across + upright_inset}
       y="4"
       width="5"
       height={side * 100 - 8}
@@ -110,6 +113,6 @@ fn pivot(line: Line, mark: Fraction) -> Point {
   along = mark.approximate() * 100.0 - 50.0
   match line.axis {
     :row => Point { x: along, y: F64(line.index * 100 + shelf_inset + 4) }
-    :column => Point { x: F64(line.index * 100 + upright_inset + 4), y: along }
+    :column => Point { x: F64(line.index * 100 + column_tip_inset), y: along }
   }
 }
