@@ -20,6 +20,10 @@ main {
 .station { display: grid; grid-template-columns: 100%; justify-items: center; gap: 1rem; user-select: none; }
 aside { display: grid; grid-template-columns: 100%; gap: 0.75rem; padding-top: 0.25rem; }
 
+@media (width >= 62rem) {
+  aside :global(.readout) { display: none; }
+}
+
 @media (width < 62rem) {
   main { grid-template-columns: minmax(0, 36rem); padding: 0.3rem 0.5rem 1rem; }
   .station { gap: 0.6rem; }
@@ -28,6 +32,6 @@ aside { display: grid; grid-template-columns: 100%; gap: 0.75rem; padding-top: 0
   /* The cows would stand among the wheels on the dock. */
   .scene :global(.cow) { display: none; }
 
-  /* A hint comes straight after its button, and stays near the rack. */
-  aside :global(.tools), aside :global(.advice:has(button)) { order: -1; }
+  /* The readout is next to the dock. A hint comes straight after its button, and stays near the rack. */
+  aside :global(.readout), aside :global(.tools), aside :global(.advice:has(button)) { order: -1; }
 }

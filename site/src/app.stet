@@ -7,7 +7,7 @@ import ./views/advice { Advice }
 import ./views/dock { Dock }
 import ./views/masthead { Masthead }
 import ./views/ride { Ride }
-import ./views/seesaw { Seesaw }
+import ./views/seesaw { Readout, Seesaw }
 import ./views/tools { Tools }
 import ./views/tram { Tram }
 import ./views/valley { Valley }
@@ -41,6 +41,7 @@ view Dairy() {
       <Dock/>
     </div>
     <aside>
+      <Readout/>
       <Tools/>
       <Seesaw/>
       <Advice/>

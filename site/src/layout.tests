@@ -1,7 +1,7 @@
 // Where things are on the screen, as Chromium lays them out.
 import json
-import test_tabs { BoundingBox, BrowserTab, css, open_tab }
-import ./player { space }
+import test_tabs { BoundingBox, BrowserTab, css, open_blank_tab, open_tab }
+import ./player { choose_run, figures, place, space }
 import ./rules/attempt { Attempt }
 import ./rules/logbook { Logbook }
 import ./rules/timetable { runs }
@@ -54,4 +54,68 @@ test "the triangles are in place on a rack of each smaller size" {
   number = each(3, 7, 10)
   marks = runs[number - 1].plan.column_marks.map(mark => mark.approximate())
   expect_triangles_in_place(open_finished(number), marks)
+}
+
+// Run 12, which has the largest rack and the most wheels.
+fn open_on_phone(width: Int, height: Int, is_touch: Bool) -> BrowserTab {
+  tab = open_blank_tab()
+  if is_touch { tab.add_touch_screen() }
+  tab.set_reduced_motion(true)
+  tab.resize(width, height)
+  tab.visit("/")
+  choose_run(tab, 12)
+  tab
+}
+
+// The page is at its top, and there are this many matches, all in the window and clear of each
+// other.
+fn expect_in_view(tab: BrowserTab, selector: Str, count: Int, width: Int, height: Int) {
+  expect tab.bounding_box(css(".page")).y == 0.0 and not tab.overflows_horizontally(css("html"))
+  boxes = tab.bounding_boxes(css(selector))
+  expect boxes.size == count
+  for index, box in boxes {
+    expect box.x >= 0.0 and box.y >= 0.0 and right(box) <= F64(width) and bottom(box) <= F64(height)
+    expect not boxes[..index].any(other => other.overlaps(box))
+  }
+}
+
+test "a phone has the selected line's answer in view, with the rack, the dock and the tools" {
+  tab = open_on_phone(390, 800, each(false, true))
+  place(tab, 6, 3)
+  place(tab, 4, 4)
+  tab.click(css("#tag-row-1"))
+  expect figures(tab, ".readout :is(h2, .verdict, strong)") == ["Row 1", "Balanced", "12/5", "12/5"]
+  expect_in_view(tab, "#rack, .tag, .dock, .readout, .tools", 16, 390, 800)
+
+  // A hint doesn't come between them.
+  readout = tab.bounding_box(css(".readout"))
+  tab.click("Hint")
+  tab.scroll_by(css(".tools"), 0.0, -2000.0)
+  expect tab.is_visible("Look at row 5") and tab.bounding_box(css(".readout")) == readout
+}
+
+test "the readout gives each verdict, and each pull at its own end, and keeps its height" {
+  tab = open_on_phone(each(320, 390), 800, true)
+  height = tab.bounding_box(css(".readout")).height
+  tab.click(css("#tag-column-4"))
+
+  // The mark is at 16/11, so the first three spaces are 5, 6 and 17 elevenths from it.
+  for (spot, key, verdict, top, foot) in [
+    (3, "6", "Could still balance", "30/11", "0"),
+    (9, "x", "Blocked by a cross", "30/11", "0"),
+    (15, "2", "Impossible", "30/11", "34/11"),
+  ] {
+    tab.press_in(space(spot), key)
+    expect tab.texts(css(".readout :is(h2, .verdict)")) == ["Column 4", verdict]
+    expect figures(tab, ".pull").map(text => text.lower_ascii())
+      == ["top pull {top}", "bottom pull {foot}"]
+    expect tab.bounding_box(css(".readout")).height == height
+  }
+
+  expect figures(tab, ".pull.is-lower strong") == ["34/11"]
+}
+
+test "a wide window has the seesaw beside the rack, and no readout" {
+  tab = open_tab("/")
+  expect tab.is_visible(css(".seesaw")) and not tab.is_visible(css(".readout"))
 }

@@ -32,14 +32,14 @@ text { fill: var(--cream); font: 700 15px var(--font-sans); text-anchor: middle;
 
 .working { display: grid; grid-template-columns: 1fr 1fr; gap: 0.5rem; margin-block: 0.6rem; }
 
-.pulls {
+.pulls, .pull {
   padding: 0.35rem 0.6rem;
   border-radius: 0.6rem;
   background: light-dark(#f6eedb, #34313a);
   text-align: center;
 }
 
-.pulls small { font-size: 0.7rem; letter-spacing: 0.07em; text-transform: uppercase; }
+.pulls small, .pull small { font-size: 0.7rem; letter-spacing: 0.07em; text-transform: uppercase; }
 .is-lower { box-shadow: inset 0 -3px var(--mark-on-paper); }
 .sum { margin: 0; font-size: 1.1rem; line-height: 2.1rem; }
 .sum span { white-space: nowrap; }
@@ -50,3 +50,11 @@ text { fill: var(--cream); font: 700 15px var(--font-sans); text-anchor: middle;
 .is-balanced { color: light-dark(var(--level), #8bd6a0); }
 .is-blocked { color: light-dark(#8f5600, #f0bd6b); }
 .is-impossible { color: light-dark(#a3261b, #ff9f94); }
+
+/* It has the same height for any line, so that the tools below it stay where they are. */
+.readout { display: grid; grid-template-columns: 1fr auto auto; align-items: center; gap: 0.3rem; padding: 0.4rem 0.4rem 0.4rem 0.75rem; }
+.readout h2 { font-size: 1.15rem; line-height: 1.1; }
+.readout .verdict { gap: 0.3rem; min-height: 0; font-size: 0.85rem; line-height: 1; }
+.pull { display: flex; align-items: center; gap: 0.3rem; height: 3rem; margin: 0; padding: 0 0.4rem; }
+.pull small { width: min-content; line-height: 1.2; letter-spacing: 0; }
+.pull strong { min-width: 1.4em; font-size: 1.2rem; }

@@ -30,6 +30,27 @@ pub view Seesaw() {
   </section>
 }
 
+// The seesaw's answer in short, for a screen that can't show the seesaw together with the rack.
+pub view Readout() {
+  line = game.selected
+  spaces = game.rack.along(line)
+  mark = game.plan.mark(line)
+  verdict = game.verdicts[line]
+
+  <section class="paper readout axis-{line.axis.name}" aria-label="The selected line">
+    <div>
+      <h2>{line.title()}</h2>
+      <p class="verdict is-{verdict.name}"><VerdictIcon verdict={verdict}/>{in_short(verdict)}</p>
+    </div>
+    for end in End.all {
+      <p class="pull" class.is-lower={leverage.lower_end(spaces, mark) == end}>
+        <small>{pull_name(line.axis, end)}</small>
+        <strong><Stacked value={leverage.total_pull(spaces, mark, end)}/></strong>
+      </p>
+    }
+  </section>
+}
+
 pub view Weighing(spaces: [Space], mark: Fraction, axis: Axis) {
   <Plank spaces={spaces} mark={mark}/>
   <ol class="distances" aria-label="Each space's distance from the mark">
@@ -70,7 +91,7 @@ view Pulls(spaces: [Space], mark: Fraction, axis: Axis, end: End) {
   pulls = leverage.pulls(spaces, mark, end)
 
   <div class="pulls" class.is-lower={leverage.lower_end(spaces, mark) == end}>
-    <small>"{if end == :near { axis.near_end } else { axis.far_end }} pull"</small>
+    <small>{pull_name(axis, end)}</small>
     <p class="sum">
       for index, pull in pulls key index {
         if index > 0 { " + " }
@@ -80,6 +101,17 @@ view Pulls(spaces: [Space], mark: Fraction, axis: Axis, end: End) {
       <strong><Stacked value={leverage.total_pull(spaces, mark, end)}/></strong>
     </p>
   </div>
+}
+
+fn pull_name(axis: Axis, end: End) -> Text {
+  "{if end == :near { axis.near_end } else { axis.far_end }} pull"
+}
+
+table in_short(verdict: Verdict) -> Str {
+  :balanced   => "Balanced"
+  :possible   => "Could still balance"
+  :blocked    => "Blocked by a cross"
+  :impossible => "Impossible"
 }
 
 table explain(verdict: Verdict) -> Str {
