@@ -28,6 +28,11 @@
   :root { --beside-rack: 40rem; }
 }
 
+/* On a phone that's on its side, the tram has the window's whole height. */
+@media (width >= 34rem) and (height < 31rem) {
+  :root { --rack-size: min(100dvh - 7rem, 100vw - 22rem); }
+}
+
 h2, h3 { font-family: var(--font-heading); font-weight: 700; }
 
 .scene {

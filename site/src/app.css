@@ -20,11 +20,11 @@ main {
 .station { display: grid; grid-template-columns: 100%; justify-items: center; gap: 1rem; user-select: none; }
 aside { display: grid; grid-template-columns: 100%; gap: 0.75rem; padding-top: 0.25rem; }
 
-@media (width >= 62rem) {
+@media (width >= 62rem) and (height >= 31rem) {
   aside :global(.readout) { display: none; }
 }
 
-@media (width < 62rem) {
+@media (width < 62rem), (height < 31rem) {
   main { grid-template-columns: minmax(0, 36rem); padding: 0.3rem 0.5rem 1rem; }
   .station { gap: 0.6rem; }
   aside { padding-top: 0; }
@@ -34,4 +34,19 @@ aside { display: grid; grid-template-columns: 100%; gap: 0.75rem; padding-top: 0
 
   /* The readout is next to the dock. A hint comes straight after its button, and stays near the rack. */
   aside :global(.readout), aside :global(.tools), aside :global(.advice:has(button)) { order: -1; }
+}
+
+/* On a phone that's on its side, the tram stays put, and all the rest scrolls beside it. */
+@media (width >= 34rem) and (height < 31rem) {
+  .page { padding-inline: 0.5rem; }
+
+  .page:has(.station) {
+    grid-template: auto auto 1fr / auto minmax(0, 36rem);
+    justify-content: center;
+    gap: 0.4rem 0.6rem;
+  }
+
+  main, .station { display: contents; }
+  .station :global(.tram) { position: sticky; top: 0; grid-area: 1 / 1 / -1; align-self: start; }
+  aside { align-self: start; gap: 0.4rem; padding-bottom: 0.5rem; }
 }

@@ -1,7 +1,7 @@
 // Where things are on the screen, as Chromium lays them out.
 import json
 import test_tabs { BoundingBox, BrowserTab, css, open_blank_tab, open_tab }
-import ./player { choose_run, figures, place, space }
+import ./player { choose_run, figures, place, rack_of, space }
 import ./rules/attempt { Attempt }
 import ./rules/logbook { Logbook }
 import ./rules/timetable { runs }
@@ -118,4 +118,43 @@ test "the readout gives each verdict, and each pull at its own end, and keeps it
 test "a wide window has the seesaw beside the rack, and no readout" {
   tab = open_tab("/")
   expect tab.is_visible(css(".seesaw")) and not tab.is_visible(css(".readout"))
+}
+
+test "a phone on its side has every space, tag and place in view, and large enough for a finger" {
+  set_time_limit(120s)
+  is_touch = each(false, true)
+  tab = open_on_phone(844, 390, is_touch)
+  place(tab, 6, 3)
+  place(tab, 4, 4)
+  expect_in_view(tab, ".space, .tag, .place", 36 + 12 + 10, 844, 390)
+  expect tab.bounding_boxes(css(".space, .tag, .place"))
+    .all(box => box.width >= 44.0 and box.height >= 44.0)
+
+  if is_touch {
+    tab.finger_down("1 kg wheel", 20.0, 20.0)
+    tab.finger_move(space(35), 20.0, 20.0)
+    tab.finger_up()
+  } else {
+    tab.drag("1 kg wheel", space(35))
+  }
+
+  expect rack_of(tab) == ". . . 6 4 . / " + ". . . . . . / ".repeat(4) + ". . . . . 1"
+
+  // A wheel that's picked rises from its place, but not over another.
+  tab.click("7 kg wheel")
+  expect_in_view(tab, ".space, .tag, .place", 36 + 12 + 10, 844, 390)
+}
+
+test "other phones on their sides have the rack and the dock in view too" {
+  (width, height) = each((568, 320), (667, 375), (1000, 450))
+  tab = open_on_phone(width, height, true)
+  expect_in_view(tab, ".space, .tag, .place, #timetable", 36 + 12 + 10 + 1, width, height)
+}
+
+test "on a phone that's on its side, the rack stays put when a hint is scrolled to" {
+  tab = open_on_phone(844, 390, true)
+  rack = tab.bounding_box(css("#rack"))
+  for button in ["Hint", "Show me"] { tab.click(button) }
+  expect tab.bounding_box(css(".page")).y < 0.0 and tab.bounding_box(css("#rack")) == rack
+  expect bottom(tab.bounding_box("Fill it in")) <= 390.0
 }

@@ -47,7 +47,7 @@
   text-align: center;
 }
 
-@media (width < 34rem) {
+@media (width < 34rem), (height < 31rem) {
   .wheels { flex-wrap: wrap; }
   .place { flex-basis: 3.2rem; }
 
@@ -60,4 +60,11 @@
   }
 
   .prompt { font-size: 0.8rem; }
+}
+
+/* On a phone that's on its side, there's room for each place to be as tall as a finger. */
+@media (width >= 34rem) and (height < 31rem) {
+  .dock { width: 100%; }
+  .place { flex-basis: min(3.6rem, 20%); min-height: 2.75rem; }
+  .wheels:has(> :nth-child(8)) { max-width: 19rem; row-gap: 0.75rem; background-position-y: 2.45rem; }
 }

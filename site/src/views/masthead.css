@@ -19,3 +19,10 @@ button { flex: none; border-color: transparent; background: light-dark(#fffcf3, 
 @media (width < 62rem) {
   header { gap: 0.3rem; padding-inline: 0.75rem; }
 }
+
+/* On a phone that's on its side, this is beside the tram. */
+@media (width >= 34rem) and (height < 31rem) {
+  header { padding: 0.3rem 0 0 2px; }
+  h1 { font-size: 0.85rem; }
+  .wide-only { display: none; }
+}

@@ -93,11 +93,23 @@
   text-align: center;
 }
 
-@media (width < 34rem) {
+@media (width < 34rem), (height < 31rem) {
   .hanger { height: 2.2rem; }
   .roof { height: 0.6rem; }
   .cabin { padding: 0.35rem 0.35rem 0; }
   .hold { grid-template-columns: 1.2rem auto auto; }
   .row-tags { width: 3.1rem; }
   .tag { font-size: 1rem; height: 2.25rem; }
+}
+
+/* On a phone that's on its side, the height goes to the spaces and the tags. */
+@media (width >= 34rem) and (height < 31rem) {
+  .tram { padding-top: 0.2rem; }
+  .hanger, .roof { display: none; }
+  .cabin { border-radius: 1.2rem; }
+  .hold { grid-template-rows: 1.2rem auto auto; }
+  .row-tags { width: 3.3rem; }
+  .column-tags { padding-top: 0.3rem; }
+  .tag { height: min(2.75rem, var(--rack-size) / 6 - 2px); }
+  .plate { padding: 0.55rem 0 0.15rem; font-size: 0.8rem; line-height: 1; }
 }
