@@ -34,8 +34,8 @@ read them: they point out a wrong one, and build on the rest.
 
 **Only the latest extra run is kept.** You're asked before a new one replaces one that you've begun
 and haven't finished. A tab that's still on a replaced run keeps its rack and its Undo, and can go
-on. But it isn't warned, and has no way back once it leaves. Nor does that rack outlast a reload,
-unless this tab was the last to make a move.
+on. But it isn't warned, and has no way back once it leaves. A reload counts as leaving, unless that
+tab has made a move since any other last made one or opened a run.
 
 **"Empty the rack" doesn't ask.** Undo brings the rack back, but not after a reload, a change of run
 or another tab's move on that run.
@@ -92,11 +92,14 @@ These hold for every call that returns. That calls end, and don't panic, is only
 **Runs and hints**
 
 - Every run's answer meets its plan, so every run can be solved.
-- A plan that the hints can reason out has exactly one solution. That an extra run can be reasoned
-  out is checked at run time, whenever one is made or read back, and one that can't is never opened.
-- A deduction lists the weight and the way that its line has in every solution that fits the rack,
-  and never rules that way out. Each way that it lists balances. It settles at least one open space,
-  and only as all of those solutions have it.
+- A plan that can be reasoned out, by comparing ways, has exactly one solution. That an extra run can
+  be is checked at run time, whenever one is made or read back, and one that can't is never opened.
+- A deduction settles at least one open space, and only as every solution that fits the rack has it.
+- One that compares ways lists the weight and the way that its line has in each of those solutions,
+  and never rules that way out. Each way that it lists balances.
+- On an unfinished rack with no mistake, if any line has its mark on an end space and another space
+  open, the hint is for the first such line, rows before columns. It crosses out just those other
+  spaces. No other line is said to have its mark on an end.
 - In a run with one solution, a wheel or a cross is called a mistake only if the solution doesn't
   have it. Asking for a hint on a rack with a mistake names a mistake, and gives no deduction.
 - A deduction is filled in exactly when the rack has no mistake. Then all of it is, nothing that the
@@ -119,12 +122,16 @@ These hold for every call that returns. That calls end, and don't panic, is only
 - That the hints never run out, that they list no way twice or with a wheel that isn't on the dock,
   and that the generator finds a run. So are what a ruled-out way is said to spoil, the words for a
   line's weights, and that a hint stays up until it's carried out.
+- That a hint appears only when it's asked for, and never comes back. That no spent one is kept is
+  checked after every event of every page test, and one test plays at random around a hint, in two
+  tabs.
 - That the tram leaves only with a finished load, and that the selected line, the cursor and the held
   wheel belong to the current run. These are checked after every event of every page test.
 - Keeping the logbook in the browser.
 - All that the page draws and does. Page tests read back the marks, verdicts, sums, hints and ride,
   and try interrupted drags, unsteady presses, the keys, two tabs, full storage and a phone's screen.
-  One plays beside a plain model, through undo, reloads and changes of run.
+  One plays beside a plain model, through undo, reloads and changes of run. Others measure where the
+  triangles are, and what's in view on a phone, upright and on its side.
 
 ## The code
 
