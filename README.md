@@ -6,6 +6,7 @@ and the load glides down to the village.
 
 - Drag a wheel into the rack, or press it and then a space. Press an open space to cross it out.
 - Press the tag at the end of a line to see it tip, with each weight times its distance worked out.
+- **Pencil** notes the weights that a space might have. **Try a guess** marks a point to go back to.
 - **Hint** names a line to look at, and then shows the reasoning. The **?** has the rules and the keys.
 - The timetable has twelve runs, from 3 × 3 to 6 × 6, and makes extra ones on demand. Your racks are
   kept in the browser.
@@ -28,17 +29,49 @@ It's written in Stet, whose pages are experimental. It has been tried only in Ch
 Each line is judged alone, so one that "could still balance", or already does, may yet be wrong for
 the rack as a whole.
 
-**Crosses are notes, and never count toward "impossible".** A load is finished without them, and a
-wheel can go over one. A line that could balance only by using a crossed space is told so. Hints do
-read them: they point out a wrong one, and build on the rest.
+**Crosses never count toward "impossible".** A load is finished without them, and a wheel can go
+over one. A line that could balance only by using a crossed space is told so. Hints do read them:
+they point out a wrong one, and build on the rest.
 
 **Only the latest extra run is kept.** You're asked before a new one replaces one that you've begun
 and haven't finished. A tab that's still on a replaced run keeps its rack and its Undo, and can go
 on. But it isn't warned, and has no way back once it leaves. A reload counts as leaving, unless that
 tab has made a move since any other last made one or opened a run.
 
-**"Empty the rack" doesn't ask.** Undo brings the rack back, but not after a reload, a change of run
-or another tab's move on that run.
+**"Empty the rack" doesn't ask.** It clears notes and guesses too. Undo brings them all back, but not
+after a reload, a change of run or another tab's move on that run.
+
+**Pencil notes**
+
+- "Pencil", or P, switches the pencil. It's off after a reload or a change of run. Switching it isn't
+  a step of Undo, and doesn't put a picked wheel down.
+- While it's on, putting a wheel in a space moves no wheel. It notes that weight, or rubs that note
+  out. Only an open space takes a note, and only of a listed weight. Crossing out and taking back
+  work as ever.
+- A picked wheel stays picked while you note, by press, drag or key. Press it again to put it down.
+- Backspace or Delete on an open space rubs out its notes, with the pencil on or off.
+- A wheel or a cross hides its space's notes, and doesn't erase them. A note is struck through while
+  its wheel is in the rack.
+- A space with notes is still open. The ride shows no notes, and changing them on a finished load
+  doesn't send the tram off again.
+
+**Guesses**
+
+- "Try a guess" remembers the wheels, crosses and notes. Guesses go three deep at most, and none
+  begins on a finished load. Finishing the load ends them all.
+- "Go back" ends the latest guess, and restores exactly what it remembered, whatever you've done
+  since. "Keep it" ends the latest guess, and leaves the rack as it is.
+- A wheel or a cross is tentative if it wasn't in its space when the earliest open guess began. That
+  includes what a hint fills in.
+
+**Notes and guesses with the rest of the game**
+
+- Notes, and whether anything is tentative, never change a verdict, a pull, a hint's reasoning or
+  whether the load is finished.
+- Each change of notes, and each guess button, is one step of Undo.
+- They're kept with each run's rack, and reach other tabs as moves do. A run that has any counts as
+  begun. What was saved before there were any opens as it was, with none.
+- A space's spoken name gives its visible notes, and says if its wheel or cross is tentative.
 
 **Hints**
 
@@ -51,7 +84,8 @@ or another tab's move on that run.
 - A hint describes the rack as it was when it was asked for, and stays up while you add to that rack.
   If you've made a mistake since, "Fill it in" points that out instead.
 - It goes when it's carried out or put away, when something that was in that rack changes, or when
-  the run is finished or left. Then it stays gone, and Hint starts afresh, with the nudge.
+  the run is finished or left. Then it stays gone, and Hint starts afresh, with the nudge. Notes and
+  guesses aren't part of that rack, so "Go back" puts it away only by changing a wheel or a cross.
 
 **What's in view**
 
@@ -60,6 +94,8 @@ or another tab's move on that run.
 - On a phone of 390 × 800, the selected line's name, two pulls and verdict are in view with the rack
   and the dock. On its side, at 844 × 390, the rack, its tags and the dock are in view together, and
   large enough for a finger. The rest may need scrolling.
+- At both sizes, "Pencil" and the three guess buttons are in view too, and ten notes in one space can
+  be read, clear of the triangles.
 
 ## What's proved
 
