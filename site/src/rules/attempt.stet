@@ -1,23 +1,70 @@
-// A run, and the player's rack for it.
-import ./balance { Space }
+// A run, and the player's rack and notes for it.
+import ./balance { Space, Weight }
 import ./hints { Hint }
+import ./notes { Note }
 import ./plan { Line }
 import ./rack { Rack }
 import ./timetable { Run }
 
-pub type Attempt { pub readonly run: Run, pub readonly rack: Rack }
+pub type Attempt { pub readonly run: Run, pub readonly rack: Rack, pub readonly notes: List<Note> }
   // So a line's mark, its verdict and the answer behind a hint all belong to one plan.
   claim @rack.plan == @run.plan
   claim every method { @run == old @run }
+  // Every note is of a listed weight, in one of the rack's spaces.
+  claim every note in @notes {
+    note.spot < @rack.spaces.size and @run.plan.wheels.has(note.weight)
+  }
+  // No move or hint changes a note, even one that it hides.
+  claim every method except [toggle_note, rub_out] { @notes == old @notes }
 
-pub fn Attempt.new(run: Run, load: [Space] = []) -> Attempt {
+pub fn Attempt.new(run: Run, load: [Space] = [], notes: [Note] = []) -> Attempt {
   claim result.run == run and result.rack == Rack.loaded(run.plan, load)
+  claim if every note in notes { note.fits(run.plan) } { result.notes == notes }
 
-  Attempt { run, rack: Rack.loaded(run.plan, load) }
+  Attempt {
+    run,
+    rack: Rack.loaded(run.plan, load),
+    notes: notes.filter(note => note.fits(run.plan)),
+  }
 }
+
+pub fn Attempt.is_untouched(self) -> Bool { @rack.is_untouched() and @notes.is_empty() }
 
 pub fn Attempt.put(edit self, spot: Size, space: Space) { @rack.put(spot, space) }
 pub fn Attempt.cross_out_rest(edit self, line: Line) { @rack.cross_out_rest(line) }
+
+// Writes the note, or rubs it out if it's there. Only an open space takes one, of a listed weight.
+pub fn Attempt.toggle_note(edit self, note: Note) {
+  claim @rack == old @rack
+  spec is_taken =
+    (old @rack).spaces.get(note.spot) == :open and (old @run).plan.wheels.has(note.weight)
+  claim every other: Note {
+    (@notes.has(other) != (old @notes).has(other)) == (other == note and is_taken)
+  }
+
+  if not note.fits(@run.plan) or @rack.spaces[note.spot] != :open { return }
+  if @notes.has(note) { @notes.retain(other => other != note) } else { @notes.push(note) }
+}
+
+pub fn Attempt.rub_out(edit self, spot: Size) {
+  claim @rack == old @rack
+  claim every note: Note {
+    @notes.has(note) == ((old @notes).has(note) and note.spot != spot)
+  }
+
+  @notes.retain(note => note.spot != spot)
+}
+
+// A wheel or a cross hides its space's notes.
+pub fn Attempt.visible_notes(self, spot: Size) -> List<Weight> {
+  require spot < @rack.spaces.size
+  claim every weight: Weight {
+    result.has(weight) == (@rack.spaces[spot] == :open and @notes.has(Note { spot, weight }))
+  }
+
+  if @rack.spaces[spot] != :open { return [] }
+  @run.plan.wheels.filter(weight => @notes.has(Note { spot, weight }))
+}
 
 // The player may have made any moves since the hint was given. Returns false, and fills in no
 // deduction, if one of them is a mistake.

@@ -1,8 +1,10 @@
-// What's kept between visits. Runs are named by their ids, and racks are in the notation.
+// What's kept between visits. Runs are named by their ids, and racks and notes are in the
+// notation.
 import json { Json }
 import ./attempt { Attempt }
 import ./balance { Space }
 import ./notation
+import ./notes { Note }
 import ./plan { Plan }
 import ./rack { Rack }
 import ./timetable { Run, runs }
@@ -14,6 +16,7 @@ pub data Logbook {
   racks: Map<Text, Text> = Map(),
   delivered: List<Text> = [],
   extra: Text = "",
+  notes: Map<Text, Text> = Map(),
 }
 
 pub Logbook is Json
@@ -43,19 +46,28 @@ fn read_extra(id: Str) -> Run? {
 pub fn Logbook.is_extra_under_way(self) -> Bool {
   plan = Plan.for_load(notation.parse(@extra) else []) else return false
   rack = Rack.loaded(plan, @spaces_of(@extra))
-  not rack.is_untouched() and not rack.is_solved()
+  is_begun = not rack.is_untouched() or not @notes_of(@extra).is_empty()
+  is_begun and not rack.is_solved()
 }
 
 pub fn Logbook.replace_extra(edit self, run: Run) {
   claim @extra == run.id() and @delivered == old @delivered
 
-  // It costs the player the last extra run's rack, and no other.
-  claim every id: Text { id == old @extra or @racks.get(id) == (old @racks).get(id) }
-  claim every id in scheduled_ids { @racks.get(id) == (old @racks).get(id) }
+  // It costs the player their work on the last extra run, and on no other.
+  claim every id: Text { id == old @extra or @has_same_work(old self, id) }
+  claim every id in scheduled_ids { @has_same_work(old self, id) }
 
   // An extra run may happen to have the load of a timetabled one, and then shares its rack.
-  if not scheduled_ids.has(@extra) { _ = @racks.swap_remove(@extra) }
+  if not scheduled_ids.has(@extra) {
+    _ = @racks.swap_remove(@extra)
+    _ = @notes.swap_remove(@extra)
+  }
+
   @extra = run.id()
+}
+
+spec fn Logbook.has_same_work(self, other: Logbook, id: Text) -> Bool {
+  @racks.get(id) == other.racks.get(id) and @notes.get(id) == other.notes.get(id)
 }
 
 // Saved text could be anything, so it's loaded a space at a time, by the rack's own rules.
@@ -71,12 +83,14 @@ pub fn Logbook.attempt_at(self, run: Run) -> Attempt {
     }
   }
 
-  Attempt(run, @spaces_of(run.id()))
+  Attempt(run, @spaces_of(run.id()), @notes_of(run.id()))
 }
 
 fn Logbook.spaces_of(self, id: Str) -> List<Space> {
   notation.parse(@racks.get(id) else "") else []
 }
+
+fn Logbook.notes_of(self, id: Str) -> List<Note> { notation.parse_notes(@notes.get(id) else "") }
 
 pub fn Logbook.is_delivered(self, run: Run) -> Bool { @delivered.has(run.id()) }
 pub fn Logbook.delivered_runs(self) -> List<Run> { runs.filter(run => @is_delivered(run)) }
@@ -91,8 +105,8 @@ pub fn Logbook.run_after(self, run: Run) -> Run? {
 pub fn Logbook.record(edit self, attempt: Attempt) {
   claim @current == attempt.run.id() and @racks.get(@current) == notation.write(attempt.rack.spaces)
 
-  // Work on one run never costs the player their rack for another, or their extra run.
-  claim every id: Text { id == @current or @racks.get(id) == (old @racks).get(id) }
+  // Work on one run never costs the player their work on another, or their extra run.
+  claim every id: Text { id == @current or @has_same_work(old self, id) }
   claim @extra == old @extra
 
   // A run is delivered by finishing it, and in no other way.
@@ -105,5 +119,6 @@ pub fn Logbook.record(edit self, attempt: Attempt) {
   (run, rack) = (attempt.run, attempt.rack)
   @current = run.id()
   @racks[run.id()] = notation.write(rack.spaces)
+  @notes[run.id()] = notation.write_notes(attempt.notes)
   if rack.is_solved() and not @is_delivered(run) { @delivered.push(run.id()) }
 }

@@ -74,4 +74,25 @@ test "a logbook that's already in a player's browser reads back" {
   expect book.current_run() == runs[1] and book.delivered_runs() == [runs[0]]
   expect book.attempt_at(runs[1]).rack.spaces[..5] == [:wheel(1), :crossed, :open, :open, :wheel(3)]
   expect book.extra_run().map(Run.id) == book.extra
+  expect book.attempt_at(runs[1]).notes.is_empty()
+}
+
+test "a logbook with notes reads back, without any that don't fit the run" {
+  book = json.decode<Logbook>(`{"notes":{"1 . 2 . 3 . . 4 5":"8:5 9:1 0:6 brie 0:2"}}`)
+  expect book.attempt_at(runs[1]).notes
+    == [Note { spot: 8, weight: 5 }, Note { spot: 0, weight: 2 }]
+  expect book.attempt_at(runs[0]).is_untouched()
+}
+
+test "a note puts an extra run under way until it's finished, and goes when the run is replaced" {
+  extra = timetable.extra_run(spaces(". 1 2 / . 3 . / 4 . .")) else panic("it's a fair puzzle")
+  notes = [Note { spot: 0, weight: 1 }]
+  var book = Logbook {}
+  book.replace_extra(extra)
+  book.record(Attempt(extra, [], notes))
+  expect book.is_extra_under_way()
+  book.record(Attempt(extra, extra.answer, notes))
+  expect not book.is_extra_under_way()
+  book.replace_extra(runs[0])
+  expect book.attempt_at(extra).is_untouched()
 }
