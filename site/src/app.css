@@ -25,9 +25,9 @@ aside { display: grid; grid-template-columns: 100%; gap: 0.75rem; padding-top: 0
 }
 
 @media (width < 62rem), (height < 31rem) {
-  main { grid-template-columns: minmax(0, 36rem); padding: 0.3rem 0.5rem 1rem; }
-  .station { gap: 0.6rem; }
-  aside { padding-top: 0; }
+  main { grid-template-columns: minmax(0, 36rem); gap: 0.4rem; padding: 0.3rem 0.5rem 1rem; }
+  .station { gap: 0.4rem; }
+  aside { gap: 0.4rem; padding-top: 0; }
 
   /* The cows would stand among the wheels on the dock. */
   .scene :global(.cow) { display: none; }
@@ -48,5 +48,5 @@ aside { display: grid; grid-template-columns: 100%; gap: 0.75rem; padding-top: 0
 
   main, .station { display: contents; }
   .station :global(.tram) { position: sticky; top: 0; grid-area: 1 / 1 / -1; align-self: start; }
-  aside { align-self: start; gap: 0.4rem; padding-bottom: 0.5rem; }
+  aside { align-self: start; padding-bottom: 0.5rem; }
 }

@@ -38,7 +38,7 @@ fn aim() {
 
   // An unsteady press is a click and nothing more. Once the wheel has left its place, the rack
   // takes the pointer, so that bringing it back isn't one.
-  game.let_go()
+  if not game.is_pencil_on { game.let_go() }
   @drag.capture_in(document.element("div#rack"))
 }
 

@@ -6,7 +6,9 @@ import ./journey
 import ./rules/attempt { Attempt }
 import ./rules/balance { Space, Weight }
 import ./rules/logbook { Logbook }
+import ./rules/notes { Note }
 import ./rules/plan { Line }
+import ./rules/rack { Rack }
 import ./rules/timetable { Run }
 
 live saved = storage.slot("logbook", Logbook {}, on.outside_change: catch_up())
@@ -18,6 +20,9 @@ pub live rack = @attempt.rack
 
 // The wheel that has been picked, and that goes into the next space to be pressed.
 pub var held: Weight? = none
+
+// While the pencil is on, a wheel that's put in a space is only noted there.
+pub var is_pencil_on = false
 
 // The line that's on the seesaw. It follows the player's moves, keeping to rows or to columns.
 pub var selected = Line { axis: :row, index: 0 }
@@ -44,16 +49,31 @@ pub fn select(line: Line) { @selected = line }
 pub fn move_cursor(spot: Size) { @cursor = spot }
 pub fn let_go() { @held = none }
 
+pub fn switch_pencil() { @is_pencil_on = not @is_pencil_on }
+
+// Opening a space that's already open rubs out its notes.
 pub fn put(spot: Size, space: Space) {
   var next = copy @attempt
-  next.put(spot, space)
-  change_to(next)
+  if @is_pencil_on and space is :wheel(weight) {
+    next.toggle_note(Note { spot, weight })
+  } else {
+    if space == :open and @rack.spaces[spot] == :open { next.rub_out(spot) }
+    next.put(spot, space)
+    let_go()
+  }
+
+  step_to(next)
   @cursor = spot
   @selected = @plan.line_through(spot, @selected.axis)
 }
 
 pub fn press_space(spot: Size) {
-  if @held is some(weight) { return put(spot, :wheel(weight)) }
+  if @held is some(weight) {
+    // Pressing the picked wheel itself puts it down, even with the pencil on.
+    if spot_of(weight) == spot { let_go() }
+    return put(spot, :wheel(weight))
+  }
+
   match @rack.spaces[spot] {
     :open => put(spot, :crossed)
     :crossed => put(spot, :open)
@@ -81,28 +101,43 @@ pub fn cross_out_rest() {
 pub fn empty_rack() { change_to(Attempt(@run)) }
 
 pub fn step_back() {
-  if @history.undo(edit @attempt) { after_change() }
+  before = copy @rack
+  if not @history.undo(edit @attempt) { return }
+  let_go()
+  after_change(before)
 }
 
 pub fn step_forward() {
-  if @history.redo(edit @attempt) { after_change() }
+  before = copy @rack
+  if not @history.redo(edit @attempt) { return }
+  let_go()
+  after_change(before)
+}
+
+pub fn change_to(take next: Attempt) {
+  let_go()
+  step_to(next)
 }
 
 // Makes one step that can be undone.
-pub fn change_to(take next: Attempt) {
-  if next == @attempt { return let_go() }
+fn step_to(take next: Attempt) {
+  if next == @attempt { return }
+  before = copy @rack
   @history.record(replace(edit @attempt, next))
-  after_change()
+  after_change(before)
 }
 
-fn after_change() {
-  let_go()
-  conductor.dismiss_if_spent()
+fn after_change(before: Rack) {
   save()
+
+  // A note neither puts a hint away nor sends a finished load off again.
+  if @rack == before { return }
+  conductor.dismiss_if_spent()
   if @rack.is_solved() { journey.depart() } else { journey.return_to_dairy() }
 }
 
 pub fn open(next: Run) {
+  if next != @run { @is_pencil_on = false }
   @selected = Line { axis: :row, index: 0 }
   @cursor = 0
   resume(@logbook.attempt_at(next))

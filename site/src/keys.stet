@@ -4,12 +4,13 @@ import ./carrying
 import ./game
 import ./rules/balance { Space, Weight }
 
-pub type Shortcut = row | column | let_go | undo | redo
+pub type Shortcut = row | column | pencil | let_go | undo | redo
 
 // These work anywhere on the page.
 pub const commands: List<Command<Shortcut>> = [
   Command { id: :row, label: "Weigh this space's row", keys: "r" },
   Command { id: :column, label: "Weigh this space's column", keys: "c" },
+  Command { id: :pencil, label: "Switch the pencil on or off", keys: "p" },
   Command { id: :let_go, label: "Let go of the wheel", keys: "escape" },
   Command { id: :undo, label: "Undo", keys: "mod+z" },
   Command { id: :redo, label: "Redo", keys: "mod+shift+z" },
@@ -21,6 +22,7 @@ pub fn press_on_page(event: KeyEvent) {
   match @listener.press(event, commands) else return {
     :row => game.select(game.plan.line_through(game.cursor, :row))
     :column => game.select(game.plan.line_through(game.cursor, :column))
+    :pencil => game.switch_pencil()
     :let_go => {
       carrying.call_off()
       game.let_go()

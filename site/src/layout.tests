@@ -1,7 +1,7 @@
 // Where things are on the screen, as Chromium lays them out.
 import json
 import test_tabs { BoundingBox, BrowserTab, css, open_blank_tab, open_tab }
-import ./player { choose_run, figures, place, rack_of, space }
+import ./player { choose_run, figures, note, place, rack_of, space }
 import ./rules/attempt { Attempt }
 import ./rules/logbook { Logbook }
 import ./rules/timetable { runs }
@@ -157,4 +157,29 @@ test "on a phone that's on its side, the rack stays put when a hint is scrolled 
   for button in ["Hint", "Show me"] { tab.click(button) }
   expect tab.bounding_box(css(".page")).y < 0.0 and tab.bounding_box(css("#rack")) == rack
   expect bottom(tab.bounding_box("Fill it in")) <= 390.0
+}
+
+test "ten notes in a space are large enough to read on a phone, and clear of the triangles" {
+  set_time_limit(120s)
+  (width, height) = each((390, 800), (844, 390))
+  tab = open_on_phone(width, height, true)
+
+  // Between them, these have a triangle above, one below, and one at each height on the left.
+  spots = [9, 10, 14]
+  for spot in spots { note(tab, spot, List.filled_by(10, index => index + 1)) }
+  expect_in_view(tab, ".note", 30, width, height)
+  triangles = tab.bounding_boxes(css("#rack .mark"))
+  for spot in spots {
+    frame = tab.bounding_box(space(spot))
+    for box in tab.bounding_boxes(css("#space-{spot} .note")) {
+      expect frame.x <= box.x and right(box) <= right(frame)
+      expect frame.y <= box.y and bottom(box) <= bottom(frame)
+      expect box.height >= 11.0 and not triangles.any(triangle => triangle.overlaps(box))
+    }
+  }
+
+  // Each number fits its box, so that 9 and 10 don't run together.
+  for weight in 1..=10 {
+    expect not tab.overflows_horizontally(css("#space-9 .note:nth-child({weight})"))
+  }
 }

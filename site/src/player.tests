@@ -1,5 +1,5 @@
 // What the page tests do, and how they read the page back.
-import test_tabs { BrowserTab, css }
+import test_tabs { BrowserTab, css, open_tab }
 
 pub fn space(spot: Int) -> Text { css("#space-{spot}") }
 
@@ -22,12 +22,36 @@ pub fn rack_of(tab: BrowserTab) -> Text {
   symbols = List.filled_by(count, spot => {
     label = tab.attribute(space(spot), "aria-label") else ""
     (label.cut_text(": ").1 else "")
+      .cut(',')
+      .0
       .replace("open", ".")
       .replace("crossed out", "x")
       .replace(" kg", "")
   })
 
   symbols.chunks(count.isqrt()).map(row => row.join(" ")).join(" / ")
+}
+
+// Switches the pencil on, types each weight in its space, and switches it off again.
+pub fn note(tab: BrowserTab, spot: Int, weights: [Int]) {
+  tab.click("Pencil")
+  for weight in weights { tab.press_in(space(spot), "{weight % 10}") }
+  tab.click("Pencil")
+}
+
+// The notes that show, such as "0: 1 5 / 8: 6" for the first space and the ninth.
+pub fn notes_of(tab: BrowserTab) -> Text {
+  List
+    .filled_by(tab.count(css(".space")), spot => (spot, tab.texts(css("#space-{spot} .note"))))
+    .filter(((_, notes)) => not notes.is_empty())
+    .map(((spot, notes)) => "{spot}: {notes.join(" ")}")
+    .join(" / ")
+}
+
+pub fn open_run(number: Int) -> BrowserTab {
+  tab = open_tab("/")
+  choose_run(tab, number)
+  tab
 }
 
 // The first letter of each tag's verdict, except for "!" if it's blocked: the rows, a space, and

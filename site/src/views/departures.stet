@@ -58,6 +58,6 @@ view Ticket(number: Int, run: Run, on.choose) {
 
 fn status(run: Run) -> Text {
   if game.logbook.is_delivered(run) { return "delivered" }
-  if not game.logbook.attempt_at(run).rack.is_untouched() { return "begun" }
+  if not game.logbook.attempt_at(run).is_untouched() { return "begun" }
   "{run.plan.wheels.size} wheels"
 }

@@ -35,6 +35,11 @@ view DockPlace(weight: Weight) {
 }
 
 fn prompt() -> Text {
+  if game.is_pencil_on {
+    weight = game.held else return "The pencil is on. Pick a wheel to note."
+    return "The pencil is on. Press spaces to note {weight} in."
+  }
+
   if game.held is some(weight) { return "Now pick a space for the {weight} kg wheel." }
   if game.rack.is_untouched() {
     return "Load every wheel, so that each line balances on its triangle."

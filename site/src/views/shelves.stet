@@ -1,9 +1,13 @@
-// The rack: a drawing, with a clear button over each space.
+// The rack: a drawing, with a clear button over each space. The notes are on the buttons, so they
+// don't tip into the triangles, or go on the ride.
 import ../carrying
 import ../game
 import ../keys
-import ../rules/balance { Space }
+import ../rules/balance { Space, Weight }
 import ./rack_picture { RackPicture }
+
+// Each weight has its own place among a space's notes, in rows of this many.
+const notes_across = 4
 
 pub view Shelves() {
   <div
@@ -12,6 +16,7 @@ pub view Shelves() {
     role="group"
     aria-label="The rack"
     class.is-holding={game.held is not none}
+    class.has-pencil={game.is_pencil_on}
     style.--side={game.plan.side}
   >
     <svg viewBox="0 0 {game.plan.side * 100} {game.plan.side * 100}" aria-hidden="true">
@@ -22,20 +27,36 @@ pub view Shelves() {
 }
 
 view SpaceButton(spot: Size, space: Space) {
+  notes = game.attempt.visible_notes(spot)
+
   <button
     id="space-{spot}"
     class="plain space"
     class.has-wheel={space is :wheel(_)}
     class.is-target={carrying.target == spot}
     class.is-held={space is :wheel(weight) and game.held == weight}
-    aria-label="{game.plan.spot_name(spot)}: {describe(space)}"
+    aria-label="{game.plan.spot_name(spot)}: {describe(space)}{describe_notes(notes)}"
     tabindex={if game.cursor == spot { 0 } else { -1 }}
     on.click={game.press_space(spot)}
     on.pointerdown={if space is :wheel(weight) { carrying.grip(weight, event) }}
     on.focus={game.move_cursor(spot)}
     on.keydown={keys.press_on_space(event, spot)}
-  ></button>
+  >
+    for weight in notes {
+      <span
+        class="note"
+        class.two-digits={weight >= 10}
+        class.is-struck={is_struck(weight)}
+        style.--row={(weight - 1) / notes_across + 1}
+        style.--column={(weight - 1) % notes_across + 1}
+      >
+        "{weight}"
+      </span>
+    }
+  </button>
 }
+
+fn is_struck(weight: Weight) -> Bool { game.spot_of(weight) is not none }
 
 fn describe(space: Space) -> Text {
   match space {
@@ -43,4 +64,10 @@ fn describe(space: Space) -> Text {
     :crossed => "crossed out"
     :wheel(weight) => "{weight} kg"
   }
+}
+
+fn describe_notes(notes: [Weight]) -> Text {
+  if notes.is_empty() { return "" }
+  words = notes.map(weight => if is_struck(weight) { "{weight} struck through" } else { "{weight}" })
+  ", {if notes.size == 1 { "note" } else { "notes" }} {words.join(", ")}"
 }

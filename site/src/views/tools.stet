@@ -27,7 +27,7 @@ pub view Tools() {
       class="ghost icon"
       aria-label="Empty the rack"
       data-tip="Empty the rack"
-      disabled={game.rack.is_untouched()}
+      disabled={game.attempt.is_untouched()}
       on.click={game.empty_rack()}
     >
       <Icon name={icons.trash_2}/>
@@ -45,5 +45,11 @@ pub view Tools() {
       <Icon name={icons.lightbulb}/>
       "Hint"
     </button>
+    <div class="trials">
+      <button class="ghost pencil" aria-pressed={game.is_pencil_on} on.click={game.switch_pencil()}>
+        <Icon name={icons.pencil}/>
+        "Pencil"
+      </button>
+    </div>
   </div>
 }

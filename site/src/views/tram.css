@@ -94,7 +94,7 @@
 }
 
 @media (width < 34rem), (height < 31rem) {
-  .hanger { height: 2.2rem; }
+  .hanger { height: 1.8rem; }
   .roof { height: 0.6rem; }
   .cabin { padding: 0.35rem 0.35rem 0; }
   .hold { grid-template-columns: 1.2rem auto auto; }
