@@ -1,12 +1,27 @@
-// A run, and the player's rack and notes for it.
+// A run, and the player's rack, notes and guesses for it.
 import ./balance { Space, Weight }
 import ./hints { Hint }
 import ./notes { Note }
-import ./plan { Line }
+import ./plan { Line, Plan }
 import ./rack { Rack }
 import ./timetable { Run }
 
-pub type Attempt { pub readonly run: Run, pub readonly rack: Rack, pub readonly notes: List<Note> }
+const most_guesses = 3
+
+// What "Try a guess" remembers.
+pub data Guess { rack: Rack, notes: List<Note> }
+
+fn Guess.fits(self, plan: Plan) -> Bool {
+  @rack.plan == plan and not @rack.is_solved() and @notes.all(note => note.fits(plan))
+}
+
+// The guesses are those that are open, and the earliest comes first.
+pub type Attempt {
+  pub readonly run: Run,
+  pub readonly rack: Rack,
+  pub readonly notes: List<Note>,
+  pub readonly guesses: List<Guess>,
+}
   // So a line's mark, its verdict and the answer behind a hint all belong to one plan.
   claim @rack.plan == @run.plan
   claim every method { @run == old @run }
@@ -15,23 +30,47 @@ pub type Attempt { pub readonly run: Run, pub readonly rack: Rack, pub readonly 
     note.spot < @rack.spaces.size and @run.plan.wheels.has(note.weight)
   }
   // No move or hint changes a note, even one that it hides.
-  claim every method except [toggle_note, rub_out] { @notes == old @notes }
+  claim every method except [toggle_note, rub_out, go_back] { @notes == old @notes }
+  // Guesses go three deep at most, and a finished load has none.
+  claim @guesses.size <= 3 and every guess in @guesses { guess.fits(@run.plan) }
+  claim @guesses.is_empty() or not @run.plan.is_met_by(@rack.spaces)
+  // Until the load is finished, no play ends a guess or changes what it remembers.
+  claim every method except [try_guess, go_back, keep_guess] {
+    @run.plan.is_met_by(@rack.spaces) or @guesses == old @guesses
+  }
 
-pub fn Attempt.new(run: Run, load: [Space] = [], notes: [Note] = []) -> Attempt {
+// Takes as much as the rules allow.
+pub fn Attempt.new(
+  run: Run,
+  load: [Space] = [],
+  notes: [Note] = [],
+  guesses: [Guess] = [],
+) -> Attempt {
   claim result.run == run and result.rack == Rack.loaded(run.plan, load)
   claim if every note in notes { note.fits(run.plan) } { result.notes == notes }
-
-  Attempt {
-    run,
-    rack: Rack.loaded(run.plan, load),
-    notes: notes.filter(note => note.fits(run.plan)),
+  claim if guesses.size <= 3 and every guess in guesses { guess.fits(run.plan) } {
+    run.plan.is_met_by(result.rack.spaces) or result.guesses == guesses
   }
+
+  rack = Rack.loaded(run.plan, load)
+  var open = guesses.filter(guess => guess.fits(run.plan))
+  open.truncate(if rack.is_solved() { 0 } else { most_guesses })
+  Attempt { run, rack, notes: notes.filter(note => note.fits(run.plan)), guesses: open }
 }
 
-pub fn Attempt.is_untouched(self) -> Bool { @rack.is_untouched() and @notes.is_empty() }
+pub fn Attempt.is_untouched(self) -> Bool {
+  @rack.is_untouched() and @notes.is_empty() and @guesses.is_empty()
+}
 
-pub fn Attempt.put(edit self, spot: Size, space: Space) { @rack.put(spot, space) }
-pub fn Attempt.cross_out_rest(edit self, line: Line) { @rack.cross_out_rest(line) }
+pub fn Attempt.put(edit self, spot: Size, space: Space) {
+  @rack.put(spot, space)
+  if @rack.is_solved() { @guesses.clear() }
+}
+
+pub fn Attempt.cross_out_rest(edit self, line: Line) {
+  @rack.cross_out_rest(line)
+  if @rack.is_solved() { @guesses.clear() }
+}
 
 // Writes the note, or rubs it out if it's there. Only an open space takes one, of a listed weight.
 pub fn Attempt.toggle_note(edit self, note: Note) {
@@ -66,6 +105,54 @@ pub fn Attempt.visible_notes(self, spot: Size) -> List<Weight> {
   @run.plan.wheels.filter(weight => @notes.has(Note { spot, weight }))
 }
 
+pub fn Attempt.can_guess(self) -> Bool { @guesses.size < most_guesses and not @rack.is_solved() }
+pub fn Attempt.as_guess(self) -> Guess { Guess { rack: @rack, notes: @notes } }
+
+pub fn Attempt.try_guess(edit self) {
+  claim @rack == old @rack
+  claim if (old @guesses).size < 3 and not @run.plan.is_met_by(@rack.spaces) {
+    @guesses == old @guesses + [Guess { rack: @rack, notes: @notes }]
+  } else {
+    @guesses == old @guesses
+  }
+
+  if @can_guess() { @guesses.push(@as_guess()) }
+}
+
+pub fn Attempt.go_back(edit self) {
+  claim if (old @guesses).last() is some(latest) {
+    @rack == latest.rack and @notes == latest.notes and old @guesses == @guesses + [latest]
+  } else {
+    self == old self
+  }
+
+  latest = @guesses.pop() else return
+  @rack = latest.rack
+  @notes = latest.notes
+}
+
+pub fn Attempt.keep_guess(edit self) {
+  claim @rack == old @rack
+  claim if (old @guesses).last() is some(latest) {
+    old @guesses == @guesses + [latest]
+  } else {
+    self == old self
+  }
+
+  _ = @guesses.pop()
+}
+
+pub fn Attempt.is_tentative(self, spot: Size) -> Bool {
+  require spot < @rack.spaces.size
+  claim result
+    == (@guesses.size > 0
+      and @rack.spaces[spot] is :crossed | :wheel(_)
+      and @guesses[0].rack.spaces[spot] != @rack.spaces[spot])
+
+  earliest = @guesses.first() else return false
+  @rack.spaces[spot] != :open and @rack.spaces[spot] != earliest.rack.spaces[spot]
+}
+
 // The player may have made any moves since the hint was given. Returns false, and fills in no
 // deduction, if one of them is a mistake.
 pub fn Attempt.follow(edit self, hint: Hint) -> Bool {
@@ -96,6 +183,7 @@ pub fn Attempt.follow(edit self, hint: Hint) -> Bool {
 
   if hint is :deduction(_) and hints.first_mistake(@rack, @run.answer) is not none { return false }
   hint.apply(edit @rack)
+  if @rack.is_solved() { @guesses.clear() }
   true
 }
 

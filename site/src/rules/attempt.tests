@@ -16,3 +16,37 @@ test "a wheel or a cross hides its space's notes until the space is open again" 
   attempt.rub_out(0)
   expect attempt.notes == parse_notes("1:5") and not attempt.is_untouched()
 }
+
+fn tentative(attempt: Attempt) -> List<Size> {
+  List.filled_by(9, spot => Size(spot)).filter(spot => attempt.is_tentative(spot))
+}
+
+test "what's tentative is whatever wasn't in its space when the earliest open guess began" {
+  var attempt = Attempt(runs[2], spaces("1 2 x / x . . / . . 4"))
+  attempt.try_guess()
+  attempt.put(0, :wheel(2))
+  attempt.put(2, :wheel(5))
+  attempt.put(8, :open)
+  attempt.try_guess()
+  attempt.put(4, :crossed)
+  expect tentative(attempt) == [0, 1, 2, 4]
+
+  // Wheels that return to their old spaces are sure again.
+  attempt.put(0, :wheel(1))
+  attempt.keep_guess()
+  expect tentative(attempt) == [2, 4]
+  attempt.keep_guess()
+  expect tentative(attempt) == []
+}
+
+test "hints that finish the load end every guess, and read no note" {
+  var plain = Attempt(runs[2]), noted = Attempt(runs[2], [], parse_notes("0:5 2:1 5:3"))
+  while plain.hint() is some(hint) {
+    noted.try_guess()
+    expect noted.hint() == hint and not noted.guesses.is_empty()
+    expect plain.follow(hint) and noted.follow(hint)
+  }
+
+  noted.try_guess()
+  expect noted.rack.is_solved() and noted.guesses.is_empty() and noted.notes.size == 3
+}

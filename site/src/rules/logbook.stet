@@ -1,7 +1,7 @@
 // What's kept between visits. Runs are named by their ids, and racks and notes are in the
 // notation.
 import json { Json }
-import ./attempt { Attempt }
+import ./attempt { Attempt, Guess }
 import ./balance { Space }
 import ./notation
 import ./notes { Note }
@@ -17,9 +17,21 @@ pub data Logbook {
   delivered: List<Text> = [],
   extra: Text = "",
   notes: Map<Text, Text> = Map(),
+  guesses: Map<Text, List<SavedGuess>> = Map(),
 }
 
 pub Logbook is Json
+
+pub data SavedGuess { rack: Text, notes: Text }
+pub SavedGuess is Json
+
+fn write_guess(guess: Guess) -> SavedGuess {
+  SavedGuess { rack: notation.write(guess.rack.spaces), notes: notation.write_notes(guess.notes) }
+}
+
+fn read_guess(saved: SavedGuess, run: Run) -> Guess {
+  Attempt(run, notation.parse(saved.rack) else [], notation.parse_notes(saved.notes)).as_guess()
+}
 
 // This may be an extra run that another tab has replaced, if the player has gone on with it.
 pub fn Logbook.current_run(self) -> Run {
@@ -46,7 +58,9 @@ fn read_extra(id: Str) -> Run? {
 pub fn Logbook.is_extra_under_way(self) -> Bool {
   plan = Plan.for_load(notation.parse(@extra) else []) else return false
   rack = Rack.loaded(plan, @spaces_of(@extra))
-  is_begun = not rack.is_untouched() or not @notes_of(@extra).is_empty()
+  is_begun = not rack.is_untouched()
+    or not @notes_of(@extra).is_empty()
+    or not @guesses_of(@extra).is_empty()
   is_begun and not rack.is_solved()
 }
 
@@ -61,13 +75,16 @@ pub fn Logbook.replace_extra(edit self, run: Run) {
   if not scheduled_ids.has(@extra) {
     _ = @racks.swap_remove(@extra)
     _ = @notes.swap_remove(@extra)
+    _ = @guesses.swap_remove(@extra)
   }
 
   @extra = run.id()
 }
 
 spec fn Logbook.has_same_work(self, other: Logbook, id: Text) -> Bool {
-  @racks.get(id) == other.racks.get(id) and @notes.get(id) == other.notes.get(id)
+  @racks.get(id) == other.racks.get(id)
+    and @notes.get(id) == other.notes.get(id)
+    and @guesses.get(id) == other.guesses.get(id)
 }
 
 // Saved text could be anything, so it's loaded a space at a time, by the rack's own rules.
@@ -83,7 +100,8 @@ pub fn Logbook.attempt_at(self, run: Run) -> Attempt {
     }
   }
 
-  Attempt(run, @spaces_of(run.id()), @notes_of(run.id()))
+  id = run.id()
+  Attempt(run, @spaces_of(id), @notes_of(id), @guesses_of(id).map(saved => read_guess(saved, run)))
 }
 
 fn Logbook.spaces_of(self, id: Str) -> List<Space> {
@@ -91,6 +109,7 @@ fn Logbook.spaces_of(self, id: Str) -> List<Space> {
 }
 
 fn Logbook.notes_of(self, id: Str) -> List<Note> { notation.parse_notes(@notes.get(id) else "") }
+fn Logbook.guesses_of(self, id: Str) -> List<SavedGuess> { @guesses.get(id) else [] }
 
 pub fn Logbook.is_delivered(self, run: Run) -> Bool { @delivered.has(run.id()) }
 pub fn Logbook.delivered_runs(self) -> List<Run> { runs.filter(run => @is_delivered(run)) }
@@ -120,5 +139,6 @@ pub fn Logbook.record(edit self, attempt: Attempt) {
   @current = run.id()
   @racks[run.id()] = notation.write(rack.spaces)
   @notes[run.id()] = notation.write_notes(attempt.notes)
+  @guesses[run.id()] = attempt.guesses.map(write_guess)
   if rack.is_solved() and not @is_delivered(run) { @delivered.push(run.id()) }
 }

@@ -74,7 +74,7 @@ test "a logbook that's already in a player's browser reads back" {
   expect book.current_run() == runs[1] and book.delivered_runs() == [runs[0]]
   expect book.attempt_at(runs[1]).rack.spaces[..5] == [:wheel(1), :crossed, :open, :open, :wheel(3)]
   expect book.extra_run().map(Run.id) == book.extra
-  expect book.attempt_at(runs[1]).notes.is_empty()
+  expect book.attempt_at(runs[1]).notes.is_empty() and book.attempt_at(runs[1]).guesses.is_empty()
 }
 
 test "a logbook with notes reads back, without any that don't fit the run" {
@@ -84,15 +84,40 @@ test "a logbook with notes reads back, without any that don't fit the run" {
   expect book.attempt_at(runs[0]).is_untouched()
 }
 
-test "a note puts an extra run under way until it's finished, and goes when the run is replaced" {
+test "a logbook with guesses reads back" {
+  book = json.decode<Logbook>(
+    `{"racks":{"1 . 2 . 3 . . 4 5":"1 x . . 3 . . . ."},"guesses":{"1 . 2 . 3 . . 4 5":[`
+      + `{"rack":". . . . . . . . .","notes":""},{"rack":". x . . . . . . 3","notes":"0:1 0:9"}]}}`
+  )
+  var attempt = book.attempt_at(runs[1])
+  attempt.go_back()
+  expect attempt.rack.spaces == spaces(". x . / . . . / . . 3")
+  expect attempt.notes == [Note { spot: 0, weight: 1 }]
+  attempt.go_back()
+  expect attempt.is_untouched()
+}
+
+test "a damaged logbook gives no fourth guess, and none on or of a finished load" {
+  id = runs[0].id()
+  var book = Logbook {}
+  book.guesses[id] = [id[..], "brie", "x", "", ""].map(rack => SavedGuess { rack, notes: "" })
+  attempt = book.attempt_at(runs[0])
+  expect attempt.guesses.size == 3 and attempt.guesses.all(guess => guess.rack.is_untouched())
+  book.racks[id] = id
+  expect book.attempt_at(runs[0]).guesses.is_empty()
+}
+
+test "a note or a guess begins an extra run, and goes when the run is replaced" {
   extra = timetable.extra_run(spaces(". 1 2 / . 3 . / 4 . .")) else panic("it's a fair puzzle")
   notes = [Note { spot: 0, weight: 1 }]
   var book = Logbook {}
   book.replace_extra(extra)
-  book.record(Attempt(extra, [], notes))
-  expect book.is_extra_under_way()
   book.record(Attempt(extra, extra.answer, notes))
   expect not book.is_extra_under_way()
+  var attempt = Attempt(extra)
+  if each(true, false) { attempt.toggle_note(notes[0]) } else { attempt.try_guess() }
+  book.record(attempt)
+  expect book.is_extra_under_way()
   book.replace_extra(runs[0])
   expect book.attempt_at(extra).is_untouched()
 }
