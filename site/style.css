@@ -18,6 +18,7 @@
   --row-mark: #c2362a;
   --column-mark: #1f62a8;
   --level: #2c7a43;
+  --tentative: #6b2fa3;
 
   /* The rack takes what the header, the tram and the dock leave of the window. */
   --rack-size: min(clamp(17rem, 100dvh - 25rem, 36rem), 100vw - var(--beside-rack));

@@ -42,6 +42,7 @@ tested claim if journey.progress is not none { @rack.is_solved() }
 pub live can_undo = @history.can_undo()
 pub live can_redo = @history.can_redo()
 pub live plan = @rack.plan
+pub live tentative_spots = @attempt.tentative_spots()
 pub live verdicts = Map.of(@plan.lines(), line => (line, @rack.verdict(line)))
 
 pub fn select(line: Line) { @selected = line }
@@ -98,6 +99,24 @@ pub fn cross_out_rest() {
   change_to(next)
 }
 
+pub fn try_guess() {
+  var next = copy @attempt
+  next.try_guess()
+  change_to(next)
+}
+
+pub fn go_back() {
+  var next = copy @attempt
+  next.go_back()
+  change_to(next)
+}
+
+pub fn keep_guess() {
+  var next = copy @attempt
+  next.keep_guess()
+  change_to(next)
+}
+
 pub fn empty_rack() { change_to(Attempt(@run)) }
 
 pub fn step_back() {
@@ -130,7 +149,7 @@ fn step_to(take next: Attempt) {
 fn after_change(before: Rack) {
   save()
 
-  // A note neither puts a hint away nor sends a finished load off again.
+  // Notes and guesses neither put a hint away nor send a finished load off again.
   if @rack == before { return }
   conductor.dismiss_if_spent()
   if @rack.is_solved() { journey.depart() } else { journey.return_to_dairy() }

@@ -159,7 +159,7 @@ test "on a phone that's on its side, the rack stays put when a hint is scrolled 
   expect bottom(tab.bounding_box("Fill it in")) <= 390.0
 }
 
-test "ten notes in a space are large enough to read on a phone, and clear of the triangles" {
+test "a phone has the pencil and the guess buttons in view, and ten notes clear of the triangles" {
   set_time_limit(120s)
   (width, height) = each((390, 800), (844, 390))
   tab = open_on_phone(width, height, true)
@@ -167,7 +167,11 @@ test "ten notes in a space are large enough to read on a phone, and clear of the
   // Between them, these have a triangle above, one below, and one at each height on the left.
   spots = [9, 10, 14]
   for spot in spots { note(tab, spot, List.filled_by(10, index => index + 1)) }
-  expect_in_view(tab, ".note", 30, width, height)
+  tab.click("Try a guess")
+  expect_in_view(tab, ".note, .tag, .dock, .readout, .tools button, .guesses", 54, width, height)
+  expect tab.bounding_boxes(css(".trials button"))
+    .all(box => box.width >= 44.0 and box.height >= 44.0)
+  expect_in_view(tab, "#rack, .tools", 2, width, height)
   triangles = tab.bounding_boxes(css("#rack .mark"))
   for spot in spots {
     frame = tab.bounding_box(space(spot))

@@ -48,6 +48,29 @@ pub fn notes_of(tab: BrowserTab) -> Text {
     .join(" / ")
 }
 
+// The spots whose names say that they're tentative. Each has to be drawn so, and no other.
+pub fn tentative_of(tab: BrowserTab) -> List<Int> {
+  count = tab.count(css(".space"))
+  spots = List
+    .filled_by(count, spot => Int(spot))
+    .filter(spot => (tab.attribute(space(spot), "aria-label") else "").ends_with(", tentative"))
+  expect tab.count(css("#rack .tentative")) == spots.size
+  for spot in spots {
+    shift = "translate({spot % count.isqrt() * 100 + 50} {spot / count.isqrt() * 100 + 84})"
+    expect tab.count(css(`#rack [transform="` + shift + `"] > .tentative`)) == 1
+  }
+
+  spots
+}
+
+// How many guesses the page says are open. The buttons that end one have to agree.
+pub fn guesses_of(tab: BrowserTab) -> Int {
+  words: List<Text> = ["No guess open", "1 guess open", "2 guesses open", "3 guesses open"]
+  open = words.find(tab.texts(css(".guesses"))[0]) else panic("that isn't a count of guesses")
+  expect tab.is_enabled("Go back") == (open > 0) and tab.is_enabled("Keep it") == (open > 0)
+  open
+}
+
 pub fn open_run(number: Int) -> BrowserTab {
   tab = open_tab("/")
   choose_run(tab, number)

@@ -142,15 +142,21 @@ pub fn Attempt.keep_guess(edit self) {
   _ = @guesses.pop()
 }
 
-pub fn Attempt.is_tentative(self, spot: Size) -> Bool {
-  require spot < @rack.spaces.size
-  claim result
-    == (@guesses.size > 0
-      and @rack.spaces[spot] is :crossed | :wheel(_)
-      and @guesses[0].rack.spaces[spot] != @rack.spaces[spot])
+pub fn Attempt.tentative_spots(self) -> List<Size> {
+  claim every spot, space in @rack.spaces {
+    result.has(spot)
+      == (space is :crossed | :wheel(_)
+        and @guesses.size > 0
+        and @guesses[0].rack.spaces[spot] != space)
+  }
 
-  earliest = @guesses.first() else return false
-  @rack.spaces[spot] != :open and @rack.spaces[spot] != earliest.rack.spaces[spot]
+  earliest = @guesses.first() else return []
+  var spots = List<Size>()
+  for spot, space in @rack.spaces {
+    if space != :open and space != earliest.rack.spaces[spot] { spots.push(spot) }
+  }
+
+  spots
 }
 
 // The player may have made any moves since the hint was given. Returns false, and fills in no

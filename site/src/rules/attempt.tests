@@ -17,10 +17,6 @@ test "a wheel or a cross hides its space's notes until the space is open again" 
   expect attempt.notes == parse_notes("1:5") and not attempt.is_untouched()
 }
 
-fn tentative(attempt: Attempt) -> List<Size> {
-  List.filled_by(9, spot => Size(spot)).filter(spot => attempt.is_tentative(spot))
-}
-
 test "what's tentative is whatever wasn't in its space when the earliest open guess began" {
   var attempt = Attempt(runs[2], spaces("1 2 x / x . . / . . 4"))
   attempt.try_guess()
@@ -29,14 +25,14 @@ test "what's tentative is whatever wasn't in its space when the earliest open gu
   attempt.put(8, :open)
   attempt.try_guess()
   attempt.put(4, :crossed)
-  expect tentative(attempt) == [0, 1, 2, 4]
+  expect attempt.tentative_spots() == [0, 1, 2, 4]
 
   // Wheels that return to their old spaces are sure again.
   attempt.put(0, :wheel(1))
   attempt.keep_guess()
-  expect tentative(attempt) == [2, 4]
+  expect attempt.tentative_spots() == [2, 4]
   attempt.keep_guess()
-  expect tentative(attempt) == []
+  expect attempt.tentative_spots() == []
 }
 
 test "hints that finish the load end every guess, and read no note" {

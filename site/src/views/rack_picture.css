@@ -9,6 +9,13 @@
   stroke-linejoin: round;
 }
 
+.tentative {
+  fill: color-mix(in srgb, var(--tentative) 12%, transparent);
+  stroke: var(--tentative);
+  stroke-width: 3.5;
+  stroke-dasharray: 9 6;
+}
+
 .band { fill: #fffefa; }
 
 .tipped {

@@ -16,7 +16,7 @@ const column_tip_inset = 20
 data Point { x: F64, y: F64 }
 
 // The `tipped` line is drawn over the rest, turned about its mark.
-pub view RackPicture(rack: Rack, tipped: Line? = none) {
+pub view RackPicture(rack: Rack, tipped: Line? = none, tentative: [Size] = []) {
   side = rack.plan.side
 
   <rect class="back" width={side * 100} height={side * 100} rx="8"/>
@@ -26,17 +26,17 @@ pub view RackPicture(rack: Rack, tipped: Line? = none) {
   }
   for spot, space in rack.spaces key spot {
     if tipped is some(line) and rack.plan.line_through(spot, line.axis) == line { continue }
-    <Shelved spot={spot} side={side} space={space}/>
+    <Shelved spot={spot} side={side} space={space} is_tentative={tentative.has(spot)}/>
   }
   if tipped is some(line) {
-    <TippedLine key={line.name()} rack={rack} line={line}/>
+    <TippedLine key={line.name()} rack={rack} line={line} tentative={tentative}/>
   }
   for line in rack.plan.lines() key line {
     <Mark line={line} mark={rack.plan.mark(line)} side={side}/>
   }
 }
 
-view TippedLine(rack: Rack, line: Line) {
+view TippedLine(rack: Rack, line: Line, tentative: [Size]) {
   side = rack.plan.side
   mark = rack.plan.mark(line)
   center = pivot(line, mark)
@@ -51,7 +51,8 @@ view TippedLine(rack: Rack, line: Line) {
   >
     <Beam line={line} side={side}/>
     for step, space in rack.along(line) key step {
-      <Shelved spot={line.spot(step, side)} side={side} space={space}/>
+      spot = line.spot(step, side)
+      <Shelved spot={spot} side={side} space={space} is_tentative={tentative.has(spot)}/>
     }
   </g>
 }
@@ -86,11 +87,12 @@ view Beam(line: Line, side: Int) {
   }
 }
 
-view Shelved(spot: Int, side: Int, space: Space) {
+view Shelved(spot: Int, side: Int, space: Space, is_tentative: Bool) {
   <g
     class="shelved"
     transform="translate({spot % side * 100 + 50} {spot / side * 100 + shelf_inset + 2})"
   >
+    if is_tentative { <rect class="tentative" x="-44" y="-76" width="91" height="77" rx="12"/> }
     <Piece space={space}/>
   </g>
 }

@@ -32,11 +32,14 @@ svg { position: absolute; inset: 0; width: 100%; height: 100%; overflow: visible
   color: #26303d;
   font: 600 min(var(--rack-size) / var(--side) / 4, 1.4rem) / 1 var(--font-sans);
   pointer-events: none;
+
+  /* A line that tips may pass behind a note, and mustn't seem to strike it through. */
+  text-shadow: 0 0 2px var(--cream), 0 0 2px var(--cream), 0 0 2px var(--cream);
 }
 
 .two-digits { width: 45%; }
 .is-struck { color: #6b5a48; font-weight: 400; text-decoration: line-through var(--row-mark); }
-.has-pencil { border-radius: 0.3rem; outline: 2px dashed #26303d; outline-offset: 1px; }
+.has-pencil { border-radius: 0.3rem; outline: 2px solid #26303d; outline-offset: 1px; }
 .has-wheel { cursor: grab; touch-action: none; }
 .is-held, .is-target { box-shadow: inset 0 0 0 3px var(--ink); }
 .space:focus-visible { outline: 3px solid var(--column-mark); outline-offset: -3px; }

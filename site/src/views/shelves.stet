@@ -20,7 +20,7 @@ pub view Shelves() {
     style.--side={game.plan.side}
   >
     <svg viewBox="0 0 {game.plan.side * 100} {game.plan.side * 100}" aria-hidden="true">
-      <RackPicture rack={game.rack} tipped={game.selected}/>
+      <RackPicture rack={game.rack} tipped={game.selected} tentative={game.tentative_spots}/>
     </svg>
     for spot, space in game.rack.spaces key spot { <SpaceButton spot={spot} space={space}/> }
   </div>
@@ -28,6 +28,7 @@ pub view Shelves() {
 
 view SpaceButton(spot: Size, space: Space) {
   notes = game.attempt.visible_notes(spot)
+  doubt = if game.tentative_spots.has(spot) { ", tentative" } else { "" }
 
   <button
     id="space-{spot}"
@@ -35,7 +36,7 @@ view SpaceButton(spot: Size, space: Space) {
     class.has-wheel={space is :wheel(_)}
     class.is-target={carrying.target == spot}
     class.is-held={space is :wheel(weight) and game.held == weight}
-    aria-label="{game.plan.spot_name(spot)}: {describe(space)}{describe_notes(notes)}"
+    aria-label="{game.plan.spot_name(spot)}: {describe(space)}{doubt}{describe_notes(notes)}"
     tabindex={if game.cursor == spot { 0 } else { -1 }}
     on.click={game.press_space(spot)}
     on.pointerdown={if space is :wheel(weight) { carrying.grip(weight, event) }}

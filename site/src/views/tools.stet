@@ -45,11 +45,25 @@ pub view Tools() {
       <Icon name={icons.lightbulb}/>
       "Hint"
     </button>
-    <div class="trials">
-      <button class="ghost pencil" aria-pressed={game.is_pencil_on} on.click={game.switch_pencil()}>
-        <Icon name={icons.pencil}/>
-        "Pencil"
-      </button>
-    </div>
+    <Trials/>
+  </div>
+}
+
+view Trials() {
+  open = game.attempt.guesses.size
+
+  <div class="trials">
+    <button class="ghost pencil" aria-pressed={game.is_pencil_on} on.click={game.switch_pencil()}>
+      <Icon name={icons.pencil}/>
+      "Pencil"
+    </button>
+    <button class="ghost" disabled={not game.attempt.can_guess()} on.click={game.try_guess()}>
+      "Try a guess"
+    </button>
+    <button class="ghost" disabled={open == 0} on.click={game.go_back()}>"Go back"</button>
+    <button class="ghost" disabled={open == 0} on.click={game.keep_guess()}>"Keep it"</button>
+    <p class="guesses" class.has-any={open > 0} role="status">
+      if open == 0 { "No guess open" } else { "{open.with_noun("guess", "guesses")} open" }
+    </p>
   </div>
 }
