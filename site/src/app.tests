@@ -110,6 +110,21 @@ test "the help has an example that balances" {
   expect tab.count(css("dialog")) == 0
 }
 
+test "the help explains notes and guesses, and lists the pencil's key" {
+  tab = open_tab("/")
+  tab.click("How to play")
+  tab.click(css("dialog summary"))
+  for words in [
+    "Pencil notes.",
+    "Try a guess",
+    "Go back",
+    "Keep it",
+    "Switch the pencil on or off",
+  ] {
+    expect tab.has_text(css("dialog"), words)
+  }
+}
+
 test "the largest rack and its dock fit a phone and a laptop" {
   tab = open_tab("/")
   (width, height) = each((360, 700), (1000, 700), (1280, 800))

@@ -31,13 +31,21 @@ pub view Help(on.close) {
     <ul>
       <li>"Drag a wheel into the rack, or press it and then a space."</li>
       <li>"Drag it out again, or press its shadow on the dock."</li>
-      <li>"Press an open space to cross it out. Crosses are only your notes."</li>
+      <li>"Press an open space to cross it out. Crosses are only your reminders."</li>
       <li>"Press the tag at the end of a line to put that line on the seesaw."</li>
     </ul>
+    <p>
+      <strong>"Pencil notes. "</strong>
+      "While the pencil is on, putting a wheel in an open space only notes its weight there, and doing it again rubs the note out. A note is struck through while its wheel is in the rack. Hints don't read your notes."
+    </p>
+    <p>
+      <strong>"Guesses. "</strong>
+      "“Try a guess” remembers your wheels, crosses and notes. What you put down next is tentative, and has a dashed frame. “Go back” restores what the latest guess remembered, and “Keep it” ends that guess and leaves the rack as it is. Guesses can go three deep."
+    </p>
     <details>
       <summary>"Keys"</summary>
       <p>
-        "In the rack, the arrows move, a digit places that wheel (0 for 10), X crosses out and Backspace clears."
+        "In the rack, the arrows move, a digit places that wheel (0 for 10), X crosses out and Backspace clears. With the pencil on, a digit notes that weight. On an open space, Backspace rubs out the notes."
       </p>
       <shortcuts.Sheet commands={keys.commands}/>
     </details>
