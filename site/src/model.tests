@@ -1,7 +1,7 @@
 // Plays the page beside a plain model of it, which shares none of the page's rules.
 import random
-import test_tabs { css, open_tab }
-import ./player { choose_run, rack_of, space, verdicts_of }
+import test_tabs { BrowserTab, css, open_tab }
+import ./player { choose_run, guesses_of, rack_of, space, verdicts_of }
 import ./rules/brute_force { level_fillings }
 import ./rules/fraction { Fraction }
 import ./rules/notation
@@ -15,6 +15,11 @@ const wheel_counts = [4, 5]
 const marks = [
   [(4, 3), (2, 1), (3, 1), (1, 1), (7, 4), (3, 1)],
   [(7, 3), (2, 1), (23, 9), (1, 1), (18, 7), (17, 7)],
+]
+
+const answers: List<List<(Spot, Digit)>> = [
+  [(0, 2), (1, 1), (4, 3), (8, 4)],
+  [(0, 1), (2, 2), (4, 3), (7, 4), (8, 5)],
 ]
 
 const lines = [[0, 1, 2], [3, 4, 5], [6, 7, 8], [0, 3, 6], [1, 4, 7], [2, 5, 8]]
@@ -32,6 +37,11 @@ type Step =
   | switch_run
   | same_run
   | reload
+  | pencil
+  | try_guess
+  | go_back
+  | keep_guess
+  | empty
 
 fn draw_step(edit rng: random.Rng) -> Step {
   spot = Spot(rng.below(9))
@@ -47,52 +57,165 @@ fn draw_step(edit rng: random.Rng) -> Step {
   }
 }
 
+// These keep to a few spaces, so that notes, wheels and guesses meet. One loads a whole answer.
+fn draw_trial_steps(edit rng: random.Rng, run: Int) -> List<Step> {
+  spot = Spot(rng.below(3))
+  match rng.below(24) {
+    0..=3 => [:pencil, :wheel(spot, rng.below(5) + 1), :pencil]
+    4..=6 => [:wheel(spot, rng.below(5) + 1)]
+    7 => [:cross(spot)]
+    8 | 9 => [:clear(spot)]
+    10..=13 => [:try_guess]
+    14 | 15 => [:go_back]
+    16 => [:keep_guess]
+    17 => [:pencil]
+    18 => [:empty]
+    19 => answers[run].map(((place, weight)) => Step.wheel(place, weight))
+    20 => [:undo]
+    else => [draw_step(edit rng)]
+  }
+}
+
+// All that Undo restores. Each guess is the rack and the notes that it began with.
+data Work {
+  rack: List<Space> = bare,
+  notes: List<List<Int>> = List.filled(9, List<Int>()),
+  guesses: List<(List<Space>, List<List<Int>>)> = [],
+}
+
 data Model {
   run: Int = 0,
-  rack: List<Space> = bare,
-  other_rack: List<Space> = bare,
-  past: List<List<Space>> = [],
-  future: List<List<Space>> = [],
+  has_pencil: Bool = false,
+  work: Work = Work {},
+  other_work: Work = Work {},
+  past: List<Work> = [],
+  future: List<Work> = [],
 }
 
 fn Model.take_step(edit self, step: Step) {
   match step {
-    :wheel(spot, weight) => if weight <= wheel_counts[@run] { @set(spot, :wheel(weight)) }
-    :cross(spot) => @set(spot, :crossed)
-    :clear(spot) => @set(spot, :open)
-    :undo => if @past.pop() is some(earlier) { @future.push(replace(edit @rack, earlier)) }
-    :redo => if @future.pop() is some(later) { @past.push(replace(edit @rack, later)) }
-    :switch_run => self = Model { run: 1 - @run, rack: @other_rack, other_rack: @rack }
-    :same_run => {}
-    :reload => self = Model { ..self, past: [], future: [] }
+    :undo => if @past.pop() is some(earlier) { @future.push(replace(edit @work, earlier)) }
+    :redo => if @future.pop() is some(later) { @past.push(replace(edit @work, later)) }
+    :switch_run => self = Model { run: 1 - @run, work: @other_work, other_work: @work }
+    :reload => self = Model { ..self, has_pencil: false, past: [], future: [] }
+    :pencil => @has_pencil = not @has_pencil
+    else => {
+      before = copy @work
+      @play(step)
+      if @is_finished() { @work.guesses = [] }
+      if @work == before { return }
+      @past.push(before)
+      @future = []
+    }
   }
 }
 
-fn Model.set(edit self, spot: Spot, new: Space) {
+fn Model.play(edit self, step: Step) {
+  match step {
+    :wheel(_, weight) if weight > wheel_counts[@run] => {}
+    :wheel(spot, weight) if @has_pencil => if @work.rack[spot] == :open { @work.note(spot, weight) }
+    :wheel(spot, weight) => @work.set(spot, :wheel(weight))
+    :cross(spot) => @work.set(spot, :crossed)
+    :clear(spot) if @work.rack[spot] == :open => @work.notes[spot] = []
+    :clear(spot) => @work.set(spot, :open)
+    :try_guess if @can_guess() => @work.guesses.push((@work.rack, @work.notes))
+    :go_back => if @work.guesses.pop() is some((rack, notes)) {
+      @work = Work { ..@work, rack, notes }
+    }
+    :keep_guess => _ = @work.guesses.pop()
+    :empty => @work = Work {}
+    else => {}
+  }
+}
+
+fn Work.set(edit self, spot: Spot, new: Space) {
   was = copy @rack[spot]
-  if was == new { return }
-  @past.push(@rack)
-  @future = []
   left_behind = if was == :crossed { Space.open } else { was }
   @rack = @rack.map(other => if other == new and new is :wheel(_) { left_behind } else { other })
   @rack[spot] = new
 }
 
+fn Work.note(edit self, spot: Spot, weight: Int) {
+  edit notes = @notes[spot]
+  if notes.has(weight) { notes.retain(other => other != weight) } else { notes.push(weight) }
+  notes.sort()
+}
+
+// What a space's name has after its wheel, its cross or the word "open".
+fn Work.remarks(self, spot: Int) -> Text {
+  if @rack[spot] != :open {
+    is_new = @guesses.first() is some((earliest, _)) and earliest[spot] != @rack[spot]
+    return if is_new { "tentative" } else { "" }
+  }
+
+  loaded = @rack.map(Space.weight)
+  words = @notes[spot].map(weight => if loaded.has(weight) {
+    "{weight} struck through"
+  } else {
+    "{weight}"
+  })
+
+  match words.size {
+    0 => ""
+    1 => "note {words[0]}"
+    else => "notes {words.join(", ")}"
+  }
+}
+
+fn Model.is_finished(self) -> Bool {
+  answers[@run].all(((spot, weight)) => @work.rack[spot] == :wheel(weight))
+}
+
+fn Model.can_guess(self) -> Bool { @work.guesses.size < 3 and not @is_finished() }
+
 fn Model.dock(self) -> List<Weight> {
   List
     .filled_by(wheel_counts[@run], index => Weight(index + 1))
-    .filter(weight => not @rack.has(:wheel(weight)))
+    .filter(weight => not @work.rack.has(:wheel(weight)))
 }
 
 // The letter that `verdicts_of` has for this line.
 fn Model.verdict(self, line: Int) -> Text {
   (numerator, denominator) = marks[@run][line]
   mark = Fraction { numerator, denominator }
-  spaces = lines[line].map(spot => @rack[spot])
+  spaces = lines[line].map(spot => @work.rack[spot])
   uncrossed = spaces.map(one => if one == :crossed { Space.open } else { one })
   if level_fillings(spaces, mark, []).size > 0 { return "b" }
   if level_fillings(spaces, mark, @dock()).size > 0 { return "p" }
   if level_fillings(uncrossed, mark, @dock()).size > 0 { "!" } else { "i" }
+}
+
+fn press_if_enabled(tab: BrowserTab, button: Str) {
+  if tab.is_enabled(button) { tab.click(button) }
+}
+
+fn take_step(tab: BrowserTab, edit model: Model, step: Step) {
+  match step {
+    :wheel(spot, weight) => tab.press_in(space(spot), "{weight}")
+    :cross(spot) => tab.press_in(space(spot), "x")
+    :clear(spot) => tab.press_in(space(spot), "delete")
+    :undo => tab.press_in(space(0), "ctrl+z")
+    :redo => tab.press_in(space(0), "ctrl+shift+z")
+    :switch_run => choose_run(tab, 2 - model.run)
+    :same_run => choose_run(tab, 1 + model.run)
+    :reload => tab.reload()
+    :pencil => tab.press_in(space(0), "p")
+    :try_guess => press_if_enabled(tab, "Try a guess")
+    :go_back => press_if_enabled(tab, "Go back")
+    :keep_guess => press_if_enabled(tab, "Keep it")
+    :empty => press_if_enabled(tab, "Empty the rack")
+  }
+
+  model.take_step(step)
+}
+
+fn expect_same_rack(tab: BrowserTab, model: Model) {
+  expect notation.spaces(rack_of(tab)) == model.work.rack
+  expect tab.is_disabled("Undo") == model.past.is_empty()
+  expect tab.is_disabled("Redo") == model.future.is_empty()
+  expect tab.texts(css(".place:not(.is-loaded)")) == model.dock().map(weight => "{weight}")
+  expect verdicts_of(tab).replace(" ", "")
+    == List.filled_by(6, line => model.verdict(line)).join("")
 }
 
 test "the rack, its history, the dock and the tags agree with a plain model" {
@@ -104,24 +227,25 @@ test "the rack, its history, the dock and the tags agree with a plain model" {
   // ones.
   var rng = random.new(each(0..4))
   for _ in 0..40 {
-    step = draw_step(edit rng)
-    match step {
-      :wheel(spot, weight) => tab.press_in(space(spot), "{weight}")
-      :cross(spot) => tab.press_in(space(spot), "x")
-      :clear(spot) => tab.press_in(space(spot), "delete")
-      :undo => tab.press_in(space(0), "ctrl+z")
-      :redo => tab.press_in(space(0), "ctrl+shift+z")
-      :switch_run => choose_run(tab, 2 - model.run)
-      :same_run => choose_run(tab, 1 + model.run)
-      :reload => tab.reload()
-    }
+    take_step(tab, edit model, draw_step(edit rng))
+    expect_same_rack(tab, model)
+  }
+}
 
-    model.take_step(step)
-    expect notation.spaces(rack_of(tab)) == model.rack
-    expect tab.is_disabled("Undo") == model.past.is_empty()
-    expect tab.is_disabled("Redo") == model.future.is_empty()
-    expect tab.texts(css(".place:not(.is-loaded)")) == model.dock().map(weight => "{weight}")
-    expect verdicts_of(tab).replace(" ", "")
-      == List.filled_by(6, line => model.verdict(line)).join("")
+test "notes and guesses agree with the model too, and change no verdict" {
+  set_time_limit(4m)
+  tab = open_tab("/")
+  var model = Model {}, rng = random.new(each(0..4))
+  for _ in 0..50 {
+    for step in draw_trial_steps(edit rng, model.run) { take_step(tab, edit model, step) }
+    expect_same_rack(tab, model)
+    expect guesses_of(tab) == model.work.guesses.size
+    expect tab.is_enabled("Try a guess") == model.can_guess()
+    expect tab.is_disabled("Empty the rack") == (model.work == Work {})
+    expect tab.attribute("Pencil", "aria-pressed") == "{model.has_pencil}"
+    for spot in 0..9 {
+      name = tab.attribute(space(spot), "aria-label") else ""
+      expect ((name.cut(':').1 else "").cut_text(", ").1 else "") == model.work.remarks(spot)
+    }
   }
 }

@@ -26,7 +26,7 @@ pub view RackPicture(rack: Rack, tipped: Line? = none, tentative: [Size] = []) {
   }
   for spot, space in rack.spaces key spot {
     if tipped is some(line) and rack.plan.line_through(spot, line.axis) == line { continue }
-    <Shelved spot={spot} side={side} space={space} is_tentative={tentative.has(spot)}/>
+    <Shelved spot={spot} side={side} space={space} is_tentative={tentative.has(Size(spot))}/>
   }
   if tipped is some(line) {
     <TippedLine key={line.name()} rack={rack} line={line} tentative={tentative}/>
