@@ -21,9 +21,7 @@ pub fn rack_of(tab: BrowserTab) -> Text {
   count = tab.count(css(".space"))
   symbols = List.filled_by(count, spot => {
     label = tab.attribute(space(spot), "aria-label") else ""
-    (label.cut_text(": ").1 else "")
-      .cut(',')
-      .0
+    (label.cut_text(": ").1 else "").cut(',').0
       .replace("open", ".")
       .replace("crossed out", "x")
       .replace(" kg", "")

@@ -11,7 +11,15 @@ const most_guesses = 3
 // What "Try a guess" remembers.
 pub data Guess { rack: Rack, notes: List<Note> }
 
+pub spec fn Guess.is_possible_in(self, plan: Plan) -> Bool {
+  @rack.plan == plan
+    and not plan.is_met_by(@rack.spaces)
+    and every note in @notes { note.fits(plan) }
+}
+
 fn Guess.fits(self, plan: Plan) -> Bool {
+  claim result == @is_possible_in(plan)
+
   @rack.plan == plan and not @rack.is_solved() and @notes.all(note => note.fits(plan))
 }
 
@@ -32,7 +40,7 @@ pub type Attempt {
   // No move or hint changes a note, even one that it hides.
   claim every method except [toggle_note, rub_out, go_back] { @notes == old @notes }
   // Guesses go three deep at most, and a finished load has none.
-  claim @guesses.size <= 3 and every guess in @guesses { guess.fits(@run.plan) }
+  claim @guesses.size <= 3 and every guess in @guesses { guess.is_possible_in(@run.plan) }
   claim @guesses.is_empty() or not @run.plan.is_met_by(@rack.spaces)
   // Until the load is finished, no play ends a guess or changes what it remembers.
   claim every method except [try_guess, go_back, keep_guess] {
@@ -48,7 +56,7 @@ pub fn Attempt.new(
 ) -> Attempt {
   claim result.run == run and result.rack == Rack.loaded(run.plan, load)
   claim if every note in notes { note.fits(run.plan) } { result.notes == notes }
-  claim if guesses.size <= 3 and every guess in guesses { guess.fits(run.plan) } {
+  claim if guesses.size <= 3 and every guess in guesses { guess.is_possible_in(run.plan) } {
     run.plan.is_met_by(result.rack.spaces) or result.guesses == guesses
   }
 
@@ -198,4 +206,10 @@ pub fn Attempt.hint(self) -> Hint? {
   claim if result is some(:deduction(step)) { step.fills_in_part_of(@run.answer) }
 
   hints.hint_for(@rack, @run.answer)
+}
+
+// Whatever is noted or guessed, the same rack gets the same hint.
+pub proof fn hints_read_only_the_rack(one: Attempt, other: Attempt) {
+  require one.run == other.run and one.rack == other.rack
+  claim one.hint() == other.hint()
 }

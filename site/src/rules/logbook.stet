@@ -6,7 +6,7 @@ import ./balance { Space }
 import ./notation
 import ./notes { Note }
 import ./plan { Plan }
-import ./rack { Rack }
+import ./rack { Rack, a_rack_reloads }
 import ./timetable { Run, runs }
 
 const scheduled_ids = runs.map(Run.id)
@@ -26,10 +26,22 @@ pub data SavedGuess { rack: Text, notes: Text }
 pub SavedGuess is Json
 
 fn write_guess(guess: Guess) -> SavedGuess {
+  claim result.rack == notation.write(guess.rack.spaces)
+  claim result.notes == notation.write_notes(guess.notes)
+
   SavedGuess { rack: notation.write(guess.rack.spaces), notes: notation.write_notes(guess.notes) }
 }
 
+spec fn SavedGuess.reads_as(self, guess: Guess) -> Bool {
+  notation.parse(@rack) == guess.rack.spaces and notation.parse_notes(@notes) == guess.notes
+}
+
 fn read_guess(saved: SavedGuess, run: Run) -> Guess {
+  claim every guess: Guess {
+    if guess.is_possible_in(run.plan) and saved.reads_as(guess) { result == guess }
+  }
+
+  prove every rack: Rack { Rack.loaded(rack.plan, rack.spaces) == rack } by { a_rack_reloads(rack) }
   Attempt(run, notation.parse(saved.rack) else [], notation.parse_notes(saved.notes)).as_guess()
 }
 
@@ -100,8 +112,34 @@ pub fn Logbook.attempt_at(self, run: Run) -> Attempt {
     }
   }
 
+  // So do its notes, and all that its open guesses remember.
+  claim every attempt: Attempt {
+    if attempt.run == run and @reads_as(attempt) { result == attempt }
+  }
+
   id = run.id()
-  Attempt(run, @spaces_of(id), @notes_of(id), @guesses_of(id).map(saved => read_guess(saved, run)))
+  saved = @guesses_of(id)
+  guesses = saved.map(one => read_guess(one, run))
+  prove every attempt: Attempt {
+    if attempt.run == run and @reads_as(attempt) {
+      guesses == attempt.guesses and Rack.loaded(run.plan, attempt.rack.spaces) == attempt.rack
+    }
+  } by {
+    a_rack_reloads(attempt.rack)
+  }
+
+  Attempt(run, @spaces_of(id), @notes_of(id), guesses)
+}
+
+spec fn Logbook.reads_as(self, attempt: Attempt) -> Bool {
+  id = attempt.run.id()
+  @racks.get(id) is some(rack)
+    and notation.parse(rack) == attempt.rack.spaces
+    and @notes.get(id) is some(notes)
+    and notation.parse_notes(notes) == attempt.notes
+    and @guesses.get(id) is some(saved)
+    and saved.size == attempt.guesses.size
+    and every depth, guess in attempt.guesses { saved[depth].reads_as(guess) }
 }
 
 fn Logbook.spaces_of(self, id: Str) -> List<Space> {
@@ -123,6 +161,8 @@ pub fn Logbook.run_after(self, run: Run) -> Run? {
 // A run stays delivered if its rack is emptied for another try.
 pub fn Logbook.record(edit self, attempt: Attempt) {
   claim @current == attempt.run.id() and @racks.get(@current) == notation.write(attempt.rack.spaces)
+  claim @notes.get(@current) == notation.write_notes(attempt.notes)
+  claim @guesses.get(@current) == attempt.guesses.map(write_guess)
 
   // Work on one run never costs the player their work on another, or their extra run.
   claim every id: Text { id == @current or @has_same_work(old self, id) }

@@ -120,6 +120,8 @@ pub spec fn is_left_out(plan: Plan, load: [Space], spot: Int) -> Bool {
       or any later in spot + 1..load.size { load[later] == :wheel(weight) })
 }
 
+pub proof fn a_rack_reloads(rack: Rack) { claim Rack.loaded(rack.plan, rack.spaces) == rack }
+
 // The wheels that are still on the dock.
 pub fn Rack.spare(self) -> List<Weight> {
   claim every weight: Weight {

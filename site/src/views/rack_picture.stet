@@ -92,7 +92,9 @@ view Shelved(spot: Int, side: Int, space: Space, is_tentative: Bool) {
     class="shelved"
     transform="translate({spot % side * 100 + 50} {spot / side * 100 + shelf_inset + 2})"
   >
-    if is_tentative { <rect class="tentative" x="-44" y="-76" width="91" height="77" rx="12"/> }
+    if is_tentative {
+      <rect class="tentative" x="-44" y="-76" width="91" height="77" rx="12"/>
+    }
     <Piece space={space}/>
   </g>
 }

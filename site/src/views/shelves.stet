@@ -69,6 +69,7 @@ fn describe(space: Space) -> Text {
 
 fn describe_notes(notes: [Weight]) -> Text {
   if notes.is_empty() { return "" }
-  words = notes.map(weight => if is_struck(weight) { "{weight} struck through" } else { "{weight}" })
+  words =
+    notes.map(weight => if is_struck(weight) { "{weight} struck through" } else { "{weight}" })
   ", {if notes.size == 1 { "note" } else { "notes" }} {words.join(", ")}"
 }
