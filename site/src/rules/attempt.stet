@@ -13,7 +13,7 @@ pub data Guess { rack: Rack, notes: List<Note> }
 
 pub spec fn Guess.is_possible_in(self, plan: Plan) -> Bool {
   @rack.plan == plan
-    and not plan.is_met_by(@rack.spaces)
+    and not @rack.plan.is_met_by(@rack.spaces)
     and every note in @notes { note.fits(plan) }
 }
 
@@ -21,6 +21,19 @@ fn Guess.fits(self, plan: Plan) -> Bool {
   claim result == @is_possible_in(plan)
 
   @rack.plan == plan and not @rack.is_solved() and @notes.all(note => note.fits(plan))
+}
+
+fn guesses_that_fit(guesses: [Guess], rack: Rack) -> List<Guess> {
+  claim result.size <= 3 and every guess in result { guess.is_possible_in(rack.plan) }
+  claim result.is_empty() or not rack.plan.is_met_by(rack.spaces)
+  claim if guesses.size <= 3 and every guess in guesses { guess.is_possible_in(rack.plan) } {
+    rack.plan.is_met_by(rack.spaces) or result == guesses
+  }
+
+  if rack.is_solved() { return [] }
+  var fitting = guesses.filter(guess => guess.fits(rack.plan))
+  fitting.truncate(most_guesses)
+  fitting
 }
 
 // The guesses are those that are open, and the earliest comes first.
@@ -41,10 +54,10 @@ pub type Attempt {
   claim every method except [toggle_note, rub_out, go_back] { @notes == old @notes }
   // Guesses go three deep at most, and a finished load has none.
   claim @guesses.size <= 3 and every guess in @guesses { guess.is_possible_in(@run.plan) }
-  claim @guesses.is_empty() or not @run.plan.is_met_by(@rack.spaces)
+  claim @guesses.is_empty() or not @rack.plan.is_met_by(@rack.spaces)
   // Until the load is finished, no play ends a guess or changes what it remembers.
   claim every method except [try_guess, go_back, keep_guess] {
-    @run.plan.is_met_by(@rack.spaces) or @guesses == old @guesses
+    @rack.plan.is_met_by(@rack.spaces) or @guesses == old @guesses
   }
 
 // Takes as much as the rules allow.
@@ -57,12 +70,11 @@ pub fn Attempt.new(
   claim result.run == run and result.rack == Rack.loaded(run.plan, load)
   claim if every note in notes { note.fits(run.plan) } { result.notes == notes }
   claim if guesses.size <= 3 and every guess in guesses { guess.is_possible_in(run.plan) } {
-    run.plan.is_met_by(result.rack.spaces) or result.guesses == guesses
+    result.rack.plan.is_met_by(result.rack.spaces) or result.guesses == guesses
   }
 
   rack = Rack.loaded(run.plan, load)
-  var open = guesses.filter(guess => guess.fits(run.plan))
-  open.truncate(if rack.is_solved() { 0 } else { most_guesses })
+  open = guesses_that_fit(guesses, rack)
   Attempt { run, rack, notes: notes.filter(note => note.fits(run.plan)), guesses: open }
 }
 
@@ -118,7 +130,7 @@ pub fn Attempt.as_guess(self) -> Guess { Guess { rack: @rack, notes: @notes } }
 
 pub fn Attempt.try_guess(edit self) {
   claim @rack == old @rack
-  claim if (old @guesses).size < 3 and not @run.plan.is_met_by(@rack.spaces) {
+  claim if (old @guesses).size < 3 and not @rack.plan.is_met_by(@rack.spaces) {
     @guesses == old @guesses + [Guess { rack: @rack, notes: @notes }]
   } else {
     @guesses == old @guesses
@@ -196,6 +208,7 @@ pub fn Attempt.follow(edit self, hint: Hint) -> Bool {
   }
 
   if hint is :deduction(_) and hints.first_mistake(@rack, @run.answer) is not none { return false }
+  prove if hint is :deduction(_) { @rack.leads_to(@run.answer) }
   hint.apply(edit @rack)
   if @rack.is_solved() { @guesses.clear() }
   true
