@@ -141,15 +141,35 @@ These hold for every call that returns. That calls end, and don't panic, is only
 - A deduction is filled in exactly when the rack has no mistake. Then all of it is, nothing that the
   player put down moves, and nothing wrong is added. Taking a mistake out changes only its space.
 
+**Notes and guesses**
+
+These are about the rules. That each button, key and drag calls the right rule is only tested.
+
+- Noting a weight changes just that note, and does so exactly when the space is open and the weight
+  is listed. Rubbing out takes all of one space's notes, and no other's. Neither changes the rack.
+- No move or hint changes a note. A space's visible notes are all of its notes while it's open, and
+  otherwise none.
+- "Try a guess" remembers the rack and the notes, exactly when fewer than three guesses are open and
+  the load isn't finished. Until it's finished, no move, note or hint ends a guess or changes what it
+  remembers. A finished load has no open guess.
+- "Go back" restores exactly what the latest guess remembered, and "Keep it" changes no wheel, cross
+  or note. Each ends that guess and no other.
+- The tentative spaces are just those with a wheel or a cross that the earliest open guess doesn't
+  have there.
+- The same rack gets the same hint, whatever is noted or guessed. Verdicts, pulls and finishing are
+  worked out from the rack, which holds no notes or guesses.
+
 **The logbook**
 
-- Recording a run stores its rack under the run's id. It leaves every other id's rack alone, and
-  doesn't change which extra run is kept. It marks the run delivered only if the rack is finished,
-  and takes no such mark away. That the timetabled runs' ids differ is only tested.
-- Replacing the extra run erases no rack but the last extra run's, and never a timetabled one.
+- Recording a run stores its rack, notes and guesses under the run's id. It leaves every other id's
+  alone, and doesn't change which extra run is kept. It marks the run delivered only if the rack is
+  finished, and takes no such mark away. That the timetabled runs' ids differ is only tested.
+- Replacing the extra run erases no rack, note or guess but the last extra run's, and never a
+  timetabled one's.
 - The page replaces it only after the player has said yes, or after finding that it isn't under way.
   Telling whether it's under way is only tested, and is done before the search for the new one.
-- A stored rack comes back as it was, provided that its text reads back, which is only tested.
+- A stored rack comes back as it was, with its notes and all that its guesses remember, provided that
+  their text reads back, which is only tested.
 
 ## What's only tested
 
@@ -163,19 +183,21 @@ These hold for every call that returns. That calls end, and don't panic, is only
   tabs.
 - That the tram leaves only with a finished load, and that the selected line, the cursor and the held
   wheel belong to the current run. These are checked after every event of every page test.
-- Keeping the logbook in the browser.
+- Keeping the logbook in the browser, and that one from before notes and guesses opens with none.
+- The pencil's switch, which notes are struck through, and what Undo, Redo and "Empty the rack" do to
+  notes and guesses.
 - All that the page draws and does. Page tests read back the marks, verdicts, sums, hints and ride,
   and try interrupted drags, unsteady presses, the keys, two tabs, full storage and a phone's screen.
-  One plays beside a plain model, through undo, reloads and changes of run. Others measure where the
-  triangles are, and what's in view on a phone, upright and on its side.
+  Two play beside a plain model, through notes, guesses, undo, reloads and changes of run. Others
+  measure where the triangles and notes are, and what's in view on a phone, upright and on its side.
 
 ## The code
 
 | In site/src | What it has |
 |-|-|
-| rules/ | Plain values and functions, with their claims. balance, verdict and rack keep the rules, and `Plan.is_met_by` says what a solution is. ways, hints and generator reason about puzzles |
+| rules/ | Plain values and functions, with their claims. balance, verdict and rack keep the rules, and `Plan.is_met_by` says what a solution is. attempt adds the notes and guesses. ways, hints and generator reason about puzzles |
 | rules/proofs/ | Lemmas that those claims need |
-| game, carrying, keys, conductor, journey | The state: the rack, a drag, the keyboard, a hint and the ride |
+| game, carrying, keys, conductor, journey | The state: the rack, the pencil, a drag, the keyboard, a hint and the ride |
 | views/ | The markup, with each file's styles beside it |
 
 The page uses Stet's look, icons, dialog, tooltips, shortcuts and extra/undo. Of extra/sortable it
