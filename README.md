@@ -34,12 +34,25 @@ over one. A line that could balance only by using a crossed space is told so. Hi
 they point out a wrong one, and build on the rest.
 
 **Only the latest extra run is kept.** You're asked before a new one replaces one that you've begun
-and haven't finished. A tab that's still on a replaced run keeps its rack and its Undo, and can go
-on. But it isn't warned, and has no way back once it leaves. A reload counts as leaving, unless that
-tab has made a move since any other last made one or opened a run.
+and haven't finished, and answer "Replace it" or "Keep my run". A tab that's still on a replaced run
+keeps its rack and its Undo, and can go on. But it isn't warned, and has no way back once it leaves.
+A reload counts as leaving, unless that tab has made a move since any other last made one or opened
+a run.
 
 **"Empty the rack" doesn't ask.** It clears notes and guesses too. Undo brings them all back, but not
 after a reload, a change of run or another tab's move on that run.
+
+**Where the line balances now**
+
+- The seesaw's card has a sentence for the selected line as it stands, such as "Balances now at 4.00,
+  which is 0.40 left of its mark." It gives the center of mass of the wheels in the line, and the gap
+  from there to the mark. A row is "left of" or "right of" its mark, and a column "above" or "below".
+- Each figure is rounded from its own exact value to two decimal places, with halves rounded up and
+  trailing zeros kept. Tags, distances and pulls are fractions, and hints don't have the sentence.
+- A line with no wheel reads "Nothing on it to balance yet."
+- Only a line that balances exactly reads "Balances now at 4.40, on its mark." By rule 2, a miss of
+  less than 0.005 is still a miss, so it keeps its side: "which is 0.00 left of its mark."
+- Crosses, notes and whether a wheel is tentative never change the sentence.
 
 **Pencil notes**
 
@@ -95,7 +108,7 @@ after a reload, a change of run or another tab's move on that run.
   and the dock. On its side, at 844 × 390, the rack, its tags and the dock are in view together, and
   large enough for a finger. The rest may need scrolling.
 - At both sizes, "Pencil" and the three guess buttons are in view too, and ten notes in one space can
-  be read, clear of the triangles.
+  be read, clear of the triangles. Where the line balances now can be read whole by scrolling down.
 
 ## What's proved
 
