@@ -113,7 +113,7 @@ test "an extra run with a note is begun, and its notes and guesses reach another
   first.click(css("#timetable"))
   first.click("New 5 × 5")
   expect first.is_visible("Replace your extra run?")
-  first.click(css("dialog button", text: "Keep it"))
+  first.click("Keep my run")
   first.click("Close")
 
   second = open_tab("/")

@@ -189,7 +189,7 @@ test "the last arrival's offer of an extra run asks before it erases one that's 
     expect becomes_true(10s, () => tab.is_visible("7 wheels · 28 kg"))
   } else {
     // A player who has said no can still change their mind, and is asked again.
-    for button in ["Keep it", "New 4 × 4", "Keep it"] { tab.click(button) }
+    for button in ["Keep my run", "New 4 × 4", "Keep my run"] { tab.click(button) }
     wait(2s)
     tab.click(css("#timetable"))
     tab.click("Back to my extra run")
@@ -209,4 +209,21 @@ test "the timetable asks too, and Escape keeps both the extra run and the timeta
   wait(2s)
   tab.click("Back to my extra run")
   expect rack_of(tab) == "x . . / . . . / . . ."
+}
+
+test "the button that keeps an extra run doesn't share its name with the one that keeps a guess" {
+  set_time_limit(120s)
+  tab = open_tab("/")
+  tab.click(css("#timetable"))
+  tab.click("New 4 × 4")
+  expect becomes_true(10s, () => tab.is_visible("7 wheels · 28 kg"))
+  load(tab, "x")
+  tab.click(css("#timetable"))
+  tab.click("New 5 × 5")
+  expect tab.texts(css("dialog:not(.notice) button")) == ["Keep my run", "Replace it"]
+  tab.click("Keep my run")
+  wait(2s)
+  tab.click("Close")
+  expect rack_of(tab) == "x . . . / . . . . / . . . . / . . . ."
+  expect tab.count(css("button", text: "Keep it")) == 1 and tab.is_visible("Keep it")
 }

@@ -39,7 +39,7 @@ fn ask_to_replace() -> Bool {
     "Replace your extra run?",
     detail: "You haven't finished it, and only the latest extra run is kept.",
     accept: "Replace it",
-    decline: "Keep it",
+    decline: "Keep my run",
     is_destructive: true,
   )
 }
