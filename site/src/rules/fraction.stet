@@ -20,6 +20,13 @@ pub fn Fraction.mixed(self) -> Text {
   "{@whole()} {@rest()}/{@denominator}"
 }
 
+// Writes two decimal places, such as "2.30". It keeps to whole numbers, since a float can fall just
+// short of a half that has to be rounded up.
+pub fn Fraction.decimal(self) -> Text {
+  hundredths = (200 * @numerator + @denominator) / (2 * @denominator)
+  "{hundredths / 100}.{hundredths / 10 % 10}{hundredths % 10}"
+}
+
 // This rounds, so it's only for drawing.
 pub fn Fraction.approximate(self) -> F64 { F64(@numerator) / F64(@denominator) }
 
@@ -65,3 +72,18 @@ expect Fraction { numerator: 7, denominator: 3 }.mixed() == "2 1/3"
 expect Fraction { numerator: 6, denominator: 3 }.mixed() == "2"
 expect Fraction { numerator: 2, denominator: 4 }.mixed() == "2/4"
 expect Fraction { numerator: 0, denominator: 3 }.mixed() == "0"
+
+test "a decimal has two places, and a half is rounded up" {
+  for (numerator, denominator, written) in [
+    (4, 1, "4.00"),
+    (22, 5, "4.40"),
+    (52, 17, "3.06"),
+    (13, 8, "1.63"),
+    (9, 40, "0.23"),
+    (201, 200, "1.01"),
+    (1, 201, "0.00"),
+    (399, 200, "2.00"),
+  ] {
+    expect Fraction { numerator, denominator }.decimal() == written
+  }
+}
