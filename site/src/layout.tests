@@ -1,7 +1,7 @@
 // Where things are on the screen, as Chromium lays them out.
 import json
 import test_tabs { BoundingBox, BrowserTab, css, open_blank_tab, open_tab }
-import ./player { choose_run, figures, note, place, rack_of, space }
+import ./player { center_of, choose_run, figures, note, place, rack_of, space }
 import ./rules/attempt { Attempt }
 import ./rules/logbook { Logbook }
 import ./rules/timetable { runs }
@@ -186,4 +186,19 @@ test "a phone has the pencil and the guess buttons in view, and ten notes clear 
   for weight in 1..=10 {
     expect not tab.overflows_horizontally(css("#space-9 .note:nth-child({weight})"))
   }
+}
+
+test "a phone scrolls down to where the line balances now, and has the rest in view as before" {
+  set_time_limit(120s)
+  (width, height) = each((390, 800), (844, 390))
+  tab = open_on_phone(width, height, each(false, true))
+  place(tab, 6, 3)
+  expect_in_view(tab, "#rack, .tag, .dock, .readout, .trials button", 19, width, height)
+
+  tab.scroll_by(css(".tools"), 0.0, bottom(tab.bounding_box(css(".balances-now"))) - 300.0)
+  box = tab.bounding_box(css(".balances-now"))
+  expect center_of(tab) == "Balances now at 4.00, which is 0.40 left of its mark."
+  expect box.x >= 0.0 and box.y >= 0.0 and right(box) <= F64(width) and bottom(box) <= F64(height)
+  expect not box.overlaps(tab.bounding_box(css(".tram")))
+  for part in ["html", ".balances-now"] { expect not tab.overflows_horizontally(css(part)) }
 }

@@ -104,6 +104,9 @@ pub fn figures(tab: BrowserTab, selector: Str) -> List<Text> {
   tab.texts(css(selector)).map(text => text.replace(" / ", "/"))
 }
 
+// The seesaw's sentence on where the selected line balances now.
+pub fn center_of(tab: BrowserTab) -> Text { tab.texts(css(".seesaw .balances-now")).join(" ") }
+
 pub fn choose_run(tab: BrowserTab, number: Int) {
   tab.click(css("#timetable"))
   tab.click(css("#run-{number}"))

@@ -44,6 +44,8 @@ text { fill: var(--cream); font: 700 15px var(--font-sans); text-anchor: middle;
 .sum { margin: 0; font-size: 1.1rem; line-height: 2.1rem; }
 .sum span { white-space: nowrap; }
 
+.balances-now { margin: 0; font-size: 0.92rem; line-height: 1.35; }
+
 .verdict { display: flex; align-items: center; gap: 0.5rem; min-height: 2.7rem; margin: 0; font-size: 0.92rem; line-height: 1.35; }
 .verdict :global(svg) { flex: none; }
 .verdict:not(.is-possible) { font-weight: 600; }

@@ -1,6 +1,7 @@
 // The selected line, laid on a seesaw, with its working and its verdict.
 import ../game
 import ../rules/balance { Space, total_weight }
+import ../rules/center
 import ../rules/fraction { Fraction }
 import ../rules/leverage { End }
 import ../rules/plan { Axis }
@@ -23,6 +24,7 @@ pub view Seesaw() {
       <span class="muted so-far">"{total_weight(spaces)} kg on it"</span>
     </header>
     <Weighing key={line.name()} spaces={spaces} mark={mark} axis={line.axis}/>
+    <p class="balances-now">{center.describe(spaces, mark, line.axis)}</p>
     <p class="verdict is-{verdict.name}" role="status">
       <VerdictIcon verdict={verdict}/>
       {explain(verdict)}
