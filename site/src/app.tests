@@ -125,6 +125,14 @@ test "the help explains notes and guesses, and lists the pencil's key" {
   }
 }
 
+test "the help explains where a line balances now, and what a gap of 0.00 means" {
+  tab = open_tab("/")
+  tab.click("How to play")
+  for words in ["Where it balances now.", "two decimal places", "near miss shows as 0.00"] {
+    expect tab.has_text(css("dialog"), words)
+  }
+}
+
 test "the largest rack and its dock fit a phone and a laptop" {
   tab = open_tab("/")
   (width, height) = each((360, 700), (1000, 700), (1280, 800))

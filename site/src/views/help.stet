@@ -35,6 +35,10 @@ pub view Help(on.close) {
       <li>"Press the tag at the end of a line to put that line on the seesaw."</li>
     </ul>
     <p>
+      <strong>"Where it balances now. "</strong>
+      "The seesaw's card says where the selected line would balance with just the wheels that are in it, and how far that is from its mark, counting in spaces. Both figures are rounded to two decimal places, so a very near miss shows as 0.00. Only a line that balances exactly is “on its mark”."
+    </p>
+    <p>
       <strong>"Pencil notes. "</strong>
       "While the pencil is on, putting a wheel in an open space only notes its weight there, and doing it again rubs the note out. A note is struck through while its wheel is in the rack. Hints don't read your notes."
     </p>
