@@ -1,7 +1,7 @@
 // Plays the page beside a plain model of it, which shares none of the page's rules.
 import random
 import test_tabs { BrowserTab, css, open_tab }
-import ./player { choose_run, guesses_of, rack_of, space, verdicts_of }
+import ./player { center_of, choose_run, guesses_of, rack_of, space, verdicts_of }
 import ./rules/brute_force { level_fillings }
 import ./rules/fraction { Fraction }
 import ./rules/notation
@@ -23,6 +23,11 @@ const answers: List<List<(Spot, Digit)>> = [
 ]
 
 const lines = [[0, 1, 2], [3, 4, 5], [6, 7, 8], [0, 3, 6], [1, 4, 7], [2, 5, 8]]
+
+const tags: List<Text> = [
+  "tag-row-1", "tag-row-2", "tag-row-3", "tag-column-1", "tag-column-2", "tag-column-3",
+]
+
 const bare = List.filled(9, Space.open)
 
 type Spot = Int where 0 <= it < 9
@@ -185,6 +190,30 @@ fn Model.verdict(self, line: Int) -> Text {
   if level_fillings(uncrossed, mark, @dock()).size > 0 { "!" } else { "i" }
 }
 
+// By long division, where the third place decides whether to round up.
+fn two_places(top: Int, bottom: Int) -> Text {
+  thousandths = top * 1000 / bottom
+  hundredths = thousandths / 10 + if thousandths % 10 >= 5 { 1 } else { 0 }
+  "{hundredths / 100}.{(hundredths % 100).zero_pad(2)}"
+}
+
+// The sentence that `center_of` has for this line.
+fn Model.center(self, line: Int) -> Text {
+  weights = lines[line].map(spot => @work.rack[spot].weight())
+  weight = weights.sum()
+  if weight == 0 { return "Nothing on it to balance yet." }
+
+  (numerator, denominator) = marks[@run][line]
+  moment = weights[0] + 2 * weights[1] + 3 * weights[2]
+  opening = "Balances now at {two_places(moment, weight)}"
+  short_by = numerator * weight - moment * denominator
+  if short_by == 0 { return "{opening}, on its mark." }
+
+  sides = if line < 3 { ("left of", "right of") } else { ("above", "below") }
+  gap = two_places(short_by.abs(), weight * denominator)
+  "{opening}, which is {gap} {if short_by > 0 { sides.0 } else { sides.1 }} its mark."
+}
+
 fn press_if_enabled(tab: BrowserTab, button: Str) {
   if tab.is_enabled(button) { tab.click(button) }
 }
@@ -216,6 +245,8 @@ fn expect_same_rack(tab: BrowserTab, model: Model) {
   expect tab.texts(css(".place:not(.is-loaded)")) == model.dock().map(weight => "{weight}")
   expect verdicts_of(tab).replace(" ", "")
     == List.filled_by(6, line => model.verdict(line)).join("")
+  pressed = tab.attribute(css(`.tag[aria-pressed="true"]`), "id") else ""
+  expect center_of(tab) == model.center(tags.find(pressed) else panic("no line is selected"))
 }
 
 test "the rack, its history, the dock and the tags agree with a plain model" {
@@ -226,7 +257,9 @@ test "the rack, its history, the dock and the tags agree with a plain model" {
   // A step takes a while in Chromium, so this plays a few long games and not hundreds of short
   // ones.
   var rng = random.new(each(0..4))
-  for _ in 0..40 {
+  for turn in 0..40 {
+    // The selection keeps to rows until a column is picked.
+    if turn % 7 == 0 { tab.click(css("#{tags[turn % 6]}")) }
     take_step(tab, edit model, draw_step(edit rng))
     expect_same_rack(tab, model)
   }
