@@ -23,8 +23,38 @@ pub fn Fraction.mixed(self) -> Text {
 // Writes two decimal places, such as "2.30". It keeps to whole numbers, since a float can fall just
 // short of a half that has to be rounded up.
 pub fn Fraction.decimal(self) -> Text {
+  claim result == in_two_places(@numerator, @denominator)
+
   hundredths = (200 * @numerator + @denominator) / (2 * @denominator)
   "{hundredths / 100}.{hundredths / 10 % 10}{hundredths % 10}"
+}
+
+pub spec fn in_two_places(top: Int, bottom: Int) -> Str {
+  require top >= 0 and bottom >= 1
+
+  hundredths = nearest_hundredths(top, bottom)
+  "{hundredths / 100}.{hundredths % 100 / 10}{hundredths % 10}"
+}
+
+pub spec fn nearest_hundredths(top: Int, bottom: Int) -> Int {
+  require top >= 0 and bottom >= 1
+
+  // It's at most half a hundredth too high, and less than that too low.
+  claim (2 * result - 1) * bottom <= 200 * top < (2 * result + 1) * bottom
+
+  100 * top / bottom + if 2 * (100 * top % bottom) >= bottom { 1 } else { 0 }
+}
+
+pub proof fn equal_fractions_round_alike(one: Fraction, top: Int, bottom: Int) {
+  require bottom >= 1 and top * one.denominator == bottom * one.numerator
+  claim top >= 0
+  claim nearest_hundredths(one.numerator, one.denominator) == nearest_hundredths(top, bottom)
+
+  // The bounds on the first hold for the second, and only one whole number lies within them.
+  nearest = nearest_hundredths(one.numerator, one.denominator)
+  prove (2 * nearest - 1) * bottom * one.denominator <= 200 * top * one.denominator
+  prove 200 * top * one.denominator < (2 * nearest + 1) * bottom * one.denominator
+  prove (2 * nearest - 1) * bottom <= 200 * top < (2 * nearest + 1) * bottom
 }
 
 // This rounds, so it's only for drawing.

@@ -7,8 +7,8 @@ part proofs/plan
 pub type Side = Int where 3 <= it <= 6
 
 pub table Axis | label: Str | near_end: Str | far_end: Str | before: Str | beyond: Str {
-  row          | "Row"      | "left"        | "right" | "left of" | "right of"
-  column       | "Column"   | "top"         | "bottom" | "above" | "below"
+  row          | "Row"      | "left"        | "right"      | "left of"   | "right of"
+  column       | "Column"   | "top"         | "bottom"     | "above"     | "below"
 }
 
 pub fn Axis.other(self) -> Axis {
