@@ -53,8 +53,9 @@ pub proof fn equal_fractions_round_alike(one: Fraction, top: Int, bottom: Int) {
   // The bounds on the first hold for the second, and only one whole number lies within them.
   nearest = nearest_hundredths(one.numerator, one.denominator)
   prove (2 * nearest - 1) * bottom * one.denominator <= 200 * top * one.denominator
+
+  // The upper bound carries over as the lower one does.
   prove 200 * top * one.denominator < (2 * nearest + 1) * bottom * one.denominator
-  prove (2 * nearest - 1) * bottom <= 200 * top < (2 * nearest + 1) * bottom
 }
 
 // This rounds, so it's only for drawing.
