@@ -5,7 +5,8 @@ exact point where each row and column has to balance. Place every wheel of chees
 and the load glides down to the village.
 
 - Drag a wheel into the rack, or press it and then a space. Press an open space to cross it out.
-- Press the tag at the end of a line to see it tip, with each weight times its distance worked out.
+- Press the tag at the end of a line to see it tip, with each weight times its distance worked out,
+  and to read where it balances now.
 - **Pencil** notes the weights that a space might have. **Try a guess** marks a point to go back to.
 - **Hint** names a line to look at, and then shows the reasoning. The **?** has the rules and the keys.
 - The timetable has twelve runs, from 3 × 3 to 6 × 6, and makes extra ones on demand. Your racks are
@@ -137,6 +138,11 @@ These hold for every call that returns. That calls end, and don't panic, is only
 - The seesaw's working has each wheel on its own side of the mark, with its exact distance, and each
   side's exact total. The tilt is zero when the totals are equal. Otherwise it's toward the larger,
   by at least three tenths of a full tilt.
+- The sentence on where a line balances now has its center of mass, its gap and its side. Each figure
+  is the nearest hundredth to its exact value, with a half rounded up. It says "on its mark" exactly
+  when the line balances, and that there's nothing to balance exactly when the line has no wheel.
+  Crosses never change it, and it's worked out from a line's spaces, which hold no notes or guesses.
+  That the card shows it for the selected line, as it now stands, is only tested.
 
 **Runs and hints**
 
@@ -201,14 +207,15 @@ These are about the rules. That each button, key and drag calls the right rule i
   notes and guesses.
 - All that the page draws and does. Page tests read back the marks, verdicts, sums, hints and ride,
   and try interrupted drags, unsteady presses, the keys, two tabs, full storage and a phone's screen.
-  Two play beside a plain model, through notes, guesses, undo, reloads and changes of run. Others
-  measure where the triangles and notes are, and what's in view on a phone, upright and on its side.
+  Two play beside a plain model, through notes, guesses, undo, reloads and changes of run, and read
+  where the selected line balances as they go. Others measure where the triangles and notes are, and
+  what's in view on a phone, upright and on its side.
 
 ## The code
 
 | In site/src | What it has |
 |-|-|
-| rules/ | Plain values and functions, with their claims. balance, verdict and rack keep the rules, and `Plan.is_met_by` says what a solution is. attempt adds the notes and guesses. ways, hints and generator reason about puzzles |
+| rules/ | Plain values and functions, with their claims. balance, verdict and rack keep the rules, and `Plan.is_met_by` says what a solution is. attempt adds the notes and guesses. leverage and center have the seesaw's working and its sentence. ways, hints and generator reason about puzzles |
 | rules/proofs/ | Lemmas that those claims need |
 | game, carrying, keys, conductor, journey | The state: the rack, the pencil, a drag, the keyboard, a hint and the ride |
 | views/ | The markup, with each file's styles beside it |
