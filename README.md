@@ -113,17 +113,18 @@ after a reload, a change of run or another tab's move on that run.
 
 ## What's proved
 
-These hold for every call that returns. That calls end, and don't panic, is only tested.
+The proofs are about the rules, and not the page. That each button, key and drag reaches the right
+rule, for the right space or line, is only tested. So is that the page shows and saves the answer,
+and that no rule hangs or crashes.
 
 **The rack**
 
 - A rack never holds a wheel twice, or one that isn't listed. The dock has just the listed wheels
   that aren't in the rack.
-- A move sets its space, unless its wheel isn't listed, and changes no other but the one that the
-  wheel came from. That one gets any wheel that was in the way, and is otherwise left open.
-- A rack that's loaded from a list of spaces has all of them, except a wheel that isn't listed or
-  that comes again later. A list of the wrong size gives an empty rack. Taking the crosses off for
-  the ride moves no wheel.
+- A move sets the chosen space, and changes no other but the one that its wheel came from. A wheel
+  that's moved within the rack trades places with any wheel in its way, or else leaves its old space
+  open. A wheel that isn't listed changes nothing.
+- Taking the crosses off for the ride moves no wheel.
 - The player's rack always has its run's plan.
 
 **Balance**
@@ -138,31 +139,33 @@ These hold for every call that returns. That calls end, and don't panic, is only
 - The seesaw's working has each wheel on its own side of the mark, with its exact distance, and each
   side's exact total. The tilt is zero when the totals are equal. Otherwise it's toward the larger,
   by at least three tenths of a full tilt.
-- The sentence on where a line balances now has its center of mass, its gap and its side. Each figure
-  is the nearest hundredth to its exact value, with a half rounded up. It says "on its mark" exactly
-  when the line balances, and that there's nothing to balance exactly when the line has no wheel.
-  Crosses never change it, and it's worked out from a line's spaces, which hold no notes or guesses.
-  That the card shows it for the selected line, as it now stands, is only tested.
+- The sentence on where a line balances now has the right center of mass, gap and side. Each figure
+  is rounded to the nearest hundredth, with halves rounded up. Crosses, notes and guesses never
+  change it.
+- That sentence says "on its mark" exactly when the line balances, and "Nothing on it to balance yet"
+  exactly when the line has no wheel.
 
 **Runs and hints**
 
-- Every run's answer meets its plan, so every run can be solved.
-- A plan that can be reasoned out, by comparing ways, has exactly one solution. That an extra run can
-  be is checked at run time, whenever one is made or read back, and one that can't is never opened.
-- A deduction settles at least one open space, and only as every solution that fits the rack has it.
-- One that compares ways lists the weight and the way that its line has in each of those solutions,
-  and never rules that way out. Each way that it lists balances.
-- On an unfinished rack with no mistake, if any line has its mark on an end space and another space
-  open, the hint is for the first such line, rows before columns. It crosses out just those other
-  spaces. No other line is said to have its mark on an end.
+A hint either points out a mistake or makes a *deduction* about one line. A *way* is one choice of
+wheels and crosses that finishes a line.
+
+- Every run can be solved.
+- A run that the hints' reasoning can finish has exactly one solution. Each extra run is put through
+  that reasoning whenever it's made or read back, and isn't opened if it fails. That the twelve
+  timetabled runs pass is only tested.
+- A deduction settles at least one open space, and agrees with every solution that fits the rack.
+- A deduction that compares ways includes the solution's way, and what the line then weighs. It never
+  rules that way out, and each way that it lists balances.
+- On an unfinished rack with no mistake, a line with its mark on an end space and another space open
+  is hinted at first, rows before columns. The hint crosses out just those other spaces. No hint says
+  that a mark is on an end space when it isn't.
 - In a run with one solution, a wheel or a cross is called a mistake only if the solution doesn't
   have it. Asking for a hint on a rack with a mistake names a mistake, and gives no deduction.
 - A deduction is filled in exactly when the rack has no mistake. Then all of it is, nothing that the
   player put down moves, and nothing wrong is added. Taking a mistake out changes only its space.
 
 **Notes and guesses**
-
-These are about the rules. That each button, key and drag calls the right rule is only tested.
 
 - Noting a weight changes just that note, and does so exactly when the space is open and the weight
   is listed. Rubbing out takes all of one space's notes, and no other's. Neither changes the rack.
@@ -180,23 +183,31 @@ These are about the rules. That each button, key and drag calls the right rule i
 
 **The logbook**
 
-- Recording a run stores its rack, notes and guesses under the run's id. It leaves every other id's
-  alone, and doesn't change which extra run is kept. It marks the run delivered only if the rack is
-  finished, and takes no such mark away. That the timetabled runs' ids differ is only tested.
+The logbook is what's kept between visits.
+
+- Saving a run stores its rack, notes and guesses. It leaves other runs' work alone, and doesn't
+  change which extra run is kept. That no two timetabled runs are saved under one name is only
+  tested.
+- Saving marks a run delivered only if its load is finished, and takes no such mark away.
 - Replacing the extra run erases no rack, note or guess but the last extra run's, and never a
   timetabled one's.
-- The page replaces it only after the player has said yes, or after finding that it isn't under way.
-  Telling whether it's under way is only tested, and is done before the search for the new one.
-- A stored rack comes back as it was, with its notes and all that its guesses remember, provided that
-  their text reads back, which is only tested.
+- The page replaces the kept extra run only after a yes, or after finding that it isn't under way.
+  Telling whether it's under way, and that "Keep my run" means no, are only tested. The page looks
+  once, before it searches for the new run, so a move made in another tab during the search can be
+  lost unasked.
+- A saved rack comes back as it was, with its notes and guesses. Turning them into text and back is
+  only tested.
+- A damaged rack that can still be read loses only a wheel that isn't listed, or a wheel's earlier
+  copies. One of the wrong size comes back empty.
 
 ## What's only tested
 
 - That the twelve timetabled runs can be reasoned out, and so have one solution each. A test does all
   twelve, and a separate count by trial checks them and nine generated ones.
 - That the hints never run out, that they list no way twice or with a wheel that isn't on the dock,
-  and that the generator finds a run. So are what a ruled-out way is said to spoil, the words for a
-  line's weights, and that a hint stays up until it's carried out.
+  and that a new extra run is always found.
+- What a ruled-out way is said to spoil, the words for a line's weights, and that a hint stays up
+  until it's carried out.
 - That a hint appears only when it's asked for, and never comes back. That no spent one is kept is
   checked after every event of every page test, and one test plays at random around a hint, in two
   tabs.
