@@ -51,3 +51,56 @@ These are small, and no rule settles them.
    R1C1, and press Backspace. Pressing R1C2 then crosses it out, and doesn't note the 5.
 7. **At 568 × 320, the second pull sticks out of its card.** On run 12, fill row 3 with 5 to 10, and
    its figure runs past the screen's edge. It fits at both sizes that README.md promises.
+
+## 2027-01-08, second review, of b687fee
+
+**One bug found,** on a phone with enlarged text. This review looked where the one above didn't, and
+leaves its seven questions as they are.
+
+### The bug
+
+1. **With enlarged text or a very narrow screen, rows get another row's number and tag.**
+   - **Input.** Open run 12 at 260 × 533, which is a 390 × 800 phone zoomed to 150%. Or open it at
+     390 × 800 with the browser's font size set to 24 px. Drag the 3 into R5C1.
+   - **Right answer.** That row has "5" on its left, and its own tag, "1" with a tick, on its right.
+     SPEC.md gives the player the exact mark of each row, and README.md says to press "the tag at the
+     end of a line". A tag doesn't show its row's name, so its place is what says whose mark it is.
+   - **What it did.** The 3's row has "4" on its left and row 4's tag, "2 9/11" with no tick, on its
+     right. The tags and numbers of rows 2, 3 and 4 stand beside rows 3, 4 and 5, and those of rows 5
+     and 6 hang below the rack. So the player reads the wrong mark for a row, and reads the columns'
+     triangles against the wrong numbers. The verdicts themselves are right.
+   - **Where else.** On both timetabled 6 × 6 runs, some tags are beside the wrong row at 280 × 653
+     with no zoom, and at 360 × 740 with a 20 px font. So are run 10's (5 × 5) at 150%, and run 7's
+     (4 × 4) at 200%. All is well at 320 px wide with the usual font.
+
+### What was tried
+
+All of it was on the released page in Chromium. Touch was emulated, zoom was a window of the zoomed
+size, and no real phone was used.
+
+- The words of about 1,600 hints on 120 runs, against separate sums: the weights that a nudge allows,
+  what each of 72 ruled-out ways spoils, and that "Fill it in" does just what the hint said. Also 526
+  hints about a mistake, and 382 moves made while a hint was up. All agreed.
+- The seesaw's distances, sums, totals and direction of tilt, about 3,800 times. All agreed.
+- 408 pairings of window and font size, from 320 to 3440 px wide. Every button could be reached, but
+  that the "?" runs off a 320 px screen with a 24 px font. Also dark mode, forced colors, and extra
+  runs, dialogs and the ride on a phone, upright and on its side.
+- Drags by pen, by the other mouse buttons, with a second finger, after a long rest, out of the
+  window, and while scrolling or turning the phone. The Tab order, and keys after the focus is lost.
+- "Replace your extra run?" with Escape, Enter held down, a double press, and another tab's move.
+  Nothing was replaced. Leaving, reloading or opening the help as the tram goes.
+- Quitting and restarting the browser, storage that's refused or cleared, and a frozen tab.
+- Times on 28 large runs: at worst 0.13 s for a move, 0.05 s for a first hint and 0.4 s to load.
+
+### For the owner to decide
+
+These are small, and no rule settles them.
+
+1. **A column's triangle can cover a row's.** It hid about a third or more of one in 12 places on 240
+   new extra runs, and in none on the timetable. With row 2 at 1 10/17 and column 2 at 2 6/13, only
+   slivers of the red one show. The tag still has the mark.
+2. **Scrolling during a mouse drag leaves the outline behind.** At 500 × 560 on run 3, drag a wheel
+   over R1C2, scroll down 100 px without moving the mouse, and let go. R1C2 was outlined, but the
+   wheel lands in R2C2, under the pointer.
+3. **On a Russian keyboard, the X and P keys do nothing,** though Ctrl+Z works.
+4. **Undo goes back 1,000 steps at most,** which README.md doesn't say.
