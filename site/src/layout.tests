@@ -8,8 +8,8 @@ import ./rules/timetable { runs }
 
 with test_tabs
 
-fn right(box: BoundingBox) -> F64 { box.x + box.width }
-fn bottom(box: BoundingBox) -> F64 { box.y + box.height }
+pub fn right(box: BoundingBox) -> F64 { box.x + box.width }
+pub fn bottom(box: BoundingBox) -> F64 { box.y + box.height }
 
 // Opens a run with its load finished, and with every line already at rest.
 fn open_finished(number: Int) -> BrowserTab {
