@@ -1,6 +1,7 @@
 // The numbers and tags along the rack's edges, in small windows.
+import random
 import test_tabs { BoundingBox, BrowserTab, css, open_blank_tab }
-import ./layout { bottom, right }
+import ./layout { bottom, open_finished, right }
 import ./player { choose_run, figures, place, space }
 
 with test_tabs
@@ -63,4 +64,73 @@ test "in the narrowest window, the tag that's level with the last row selects th
     == ["1: 1 10/11", "2: 2 3/8", "3: 3 4/5", "4: 2"]
   tab.click(css(".row-tags .tag", text: "2"))
   expect tab.texts(css(".readout h2")) == ["Row 4"]
+}
+
+// A seal is round, so only its box grows when its tag tilts.
+fn upright_seal(box: BoundingBox) -> BoundingBox {
+  growth = (box.width - 20.0) / 2.0
+  BoundingBox { x: box.x + growth, y: box.y + growth, width: 20.0, height: 20.0 }
+}
+
+fn expect_edges_in_line(tab: BrowserTab, side: Int) {
+  spaces = tab.bounding_boxes(css(".space"))
+  (numbers, tags) = (tab.bounding_boxes(css(".positions span")), tab.bounding_boxes(css(".tag")))
+  for index in 0..side {
+    // The rows come first, and a line meets the diagonal at this space.
+    own = spaces[index * side + index]
+    expect is_level(numbers[index], own) and is_level(tags[index], own)
+    expect is_plumb(numbers[side + index], own) and is_plumb(tags[side + index], own)
+  }
+
+  covers = tab.bounding_boxes(css(".tag .mixed, .positions span, #rack"))
+    + tab.bounding_boxes(css(".seal")).map(upright_seal)
+  for index, mark in tab.bounding_boxes(css(".tag .mixed")) {
+    expect is_within(mark, tags[index]) and mark.height >= 22.0
+    expect covers.filter(other => other.overlaps(mark)) == [mark]
+  }
+}
+
+// The page scrolls sideways only if the tram is wider than the window, and then to both its ends.
+fn expect_tram_in_reach(tab: BrowserTab, width: Int) {
+  is_too_wide = tab.bounding_box(css(".tram")).width.round() > F64(width)
+  expect tab.overflows_horizontally(css("html")) == is_too_wide
+  if is_too_wide { tab.scroll_by(css("#rack"), 1000.0, 0.0) }
+  expect tab.bounding_boxes(css(".tag, .seal, header button")).all(box => right(box) <= F64(width))
+  if is_too_wide { tab.scroll_by(css("#rack"), -1000.0, 0.0) }
+  expect tab.bounding_boxes(css(".positions span")).all(box => box.x >= 0.0)
+}
+
+test "in any window from 195 px wide, each number and tag is at its own line, and can be read" {
+  set_time_limit(4m)
+  (run, side) = each((3, 3), (7, 4), (10, 5), (12, 6))
+
+  // Every line of a finished load has a seal. Trading two wheels tilts some tags too.
+  tab = open_finished(run)
+  tab.press_in(space(side), "5")
+  expect tab.count(css(".tag.is-impossible")) > 0
+
+  // These are on both sides of each change of layout. Most of the drawn ones are small.
+  var windows = List<(Int, Int)>(), rng = random.new(run)
+  for width in [195, 260, 543, 544, 991, 992] {
+    for height in [195, 495, 496] { windows.push((width, height)) }
+  }
+
+  for reach in [50, 100, 150, 200, 400, 800, 1600] {
+    for _ in 0..2 {
+      windows.push((195 + rng.below(reach), 150 + rng.below(reach)))
+    }
+  }
+
+  for (width, height) in windows {
+    tab.resize(width, height)
+    expect_edges_in_line(tab, side)
+    expect_tram_in_reach(tab, width)
+  }
+}
+
+test "a tram that's taller than a window on its side scrolls until the columns' tags show" {
+  tab = open_in_window(12, 563, 195)
+  tab.scroll_by(css(".dock"), 0.0, 120.0)
+  expect tab.bounding_boxes(css(".column-tags .tag"))
+    .all(box => 0.0 <= box.y and bottom(box) <= 195.0)
 }

@@ -12,7 +12,7 @@ pub fn right(box: BoundingBox) -> F64 { box.x + box.width }
 pub fn bottom(box: BoundingBox) -> F64 { box.y + box.height }
 
 // Opens a run with its load finished, and with every line already at rest.
-fn open_finished(number: Int) -> BrowserTab {
+pub fn open_finished(number: Int) -> BrowserTab {
   tab = open_tab("/")
   tab.set_reduced_motion(true)
   var book = Logbook {}
