@@ -15,7 +15,7 @@ and the load glides down to the village.
 It's written in Stet, whose pages are experimental. It has been tried only in Chromium.
 
     stet run --watch    # serves the page, and needs Node 22.15 or later
-    stet test           # some page tests need Chromium
+    stet test --scripts # some page tests and the script need Chromium
     stet prove
     stet release        # writes the site to site/dist
 
@@ -103,6 +103,11 @@ after a reload, a change of run or another tab's move on that run.
 
 **What's in view**
 
+- Each row's number and tag are level with that row, and each column's are in line with that column.
+  Each mark can be read whole, clear of the others. That goes for any window from 195 px wide with
+  the usual font, and from 320 px with a font of up to 24 px.
+- The rack never shrinks below what its marks need. Where the tram is then wider than the window, the
+  page scrolls sideways. A 6 × 6 needs 260 px, or 390 px with a 24 px font.
 - A column's triangle lies wholly within that column, points at its exact mark, and hides no wheel's
   number.
 - On a phone of 390 × 800, the selected line's name, two pulls and verdict are in view with the rack
@@ -221,6 +226,8 @@ The logbook is what's kept between visits.
   Two play beside a plain model, through notes, guesses, undo, reloads and changes of run, and read
   where the selected line balances as they go. Others measure where the triangles and notes are, and
   what's in view on a phone, upright and on its side.
+- That each number and tag is at its own line, and can be read. A page test measures them in windows
+  from 195 px wide, and test/enlarged_text.mjs does so with fonts of 20 and 24 px.
 
 ## The code
 

@@ -8,13 +8,13 @@
 
 main {
   display: grid;
-  grid-template-columns: minmax(0, max(var(--rack-size) + 12rem, 36rem)) 27rem;
+  grid-template-columns: minmax(0, max(var(--rack-room) + 12rem, 36rem)) 27rem;
   place-content: start center;
   align-items: start;
   gap: 1rem 2rem;
 
   /* The tram is centered by its own height, so that a long hint doesn't move it. */
-  padding: max(0.6rem, (100dvh - var(--rack-size) - 24rem) / 2) 1.5rem 1rem;
+  padding: max(0.6rem, (100dvh - var(--rack-room) - 24rem) / 2) 1.5rem 1rem;
 }
 
 .station { display: grid; grid-template-columns: 100%; justify-items: center; gap: 1rem; user-select: none; }
@@ -36,6 +36,14 @@ aside { display: grid; grid-template-columns: 100%; gap: 0.75rem; padding-top: 0
   aside :global(.readout), aside :global(.tools), aside :global(.advice:has(button)) { order: -1; }
 }
 
+/* A tram that's too wide takes the margins first. Then it widens the page, which scrolls sideways. */
+@media (width < 18.5rem) {
+  .page:has(.station) { min-width: min-content; grid-template-columns: 100%; }
+  main { grid-template-columns: 100%; }
+  .station :global(.tram) { margin-inline: -0.5rem; }
+  aside { contain: inline-size; }
+}
+
 /* On a phone that's on its side, the tram stays put, and all the rest scrolls beside it. */
 @media (width >= 34rem) and (height < 31rem) {
   .page { padding-inline: 0.5rem; }
@@ -47,6 +55,14 @@ aside { display: grid; grid-template-columns: 100%; gap: 0.75rem; padding-top: 0
   }
 
   main, .station { display: contents; }
-  .station :global(.tram) { position: sticky; top: 0; grid-area: 1 / 1 / -1; align-self: start; }
+
+  /* A tram that's taller than the window scrolls until its foot shows. */
+  .station :global(.tram) {
+    position: sticky;
+    top: min(0px, var(--rack-room) - var(--rack-size));
+    grid-area: 1 / 1 / -1;
+    align-self: start;
+  }
+
   aside { align-self: start; padding-bottom: 0.5rem; }
 }

@@ -1,4 +1,4 @@
-.dock { width: min(100%, max(var(--rack-size) + 12rem, 36rem)); }
+.dock { width: min(100%, max(var(--rack-room) + 12rem, 36rem)); }
 
 .wheels {
   display: flex;

@@ -17,7 +17,6 @@ pub view Shelves() {
     aria-label="The rack"
     class.is-holding={game.held is not none}
     class.has-pencil={game.is_pencil_on}
-    style.--side={game.plan.side}
   >
     <svg viewBox="0 0 {game.plan.side * 100} {game.plan.side * 100}" aria-hidden="true">
       <RackPicture rack={game.rack} tipped={game.selected} tentative={game.tentative_spots}/>

@@ -1,4 +1,11 @@
-.tram { display: grid; justify-items: center; }
+.tram {
+  /* It's the least that has room for a mark, so no line is ever narrower than its tag. */
+  --least-space: 2rem;
+  --rack-size: max(var(--rack-room), var(--side) * var(--least-space));
+
+  display: grid;
+  justify-items: center;
+}
 
 .hanger { height: 4rem; overflow: visible; pointer-events: none; z-index: -1; }
 .cable { stroke: var(--iron); stroke-width: 4; }
@@ -24,8 +31,8 @@
   display: grid;
   grid-template:
     ".    top    ." 1.5rem
-    "left rack   right" auto
-    ".    bottom ." auto / 1.5rem auto auto;
+    "left rack   right" var(--rack-size)
+    ".    bottom ." auto / 1.5rem var(--rack-size) auto;
   padding: 0 0.5rem 0.5rem 0;
   border-radius: 0.8rem;
   background: var(--cream);
@@ -35,14 +42,15 @@
 
 .hold :global(#rack) { grid-area: rack; }
 
-.positions, .tags { display: grid; grid-auto-rows: 1fr; grid-auto-columns: 1fr; place-items: center; }
+/* An edge is divided just as the rack is, whatever is in it. */
+.positions, .tags { display: grid; grid-auto-rows: minmax(0, 1fr); grid-auto-columns: minmax(0, 1fr); place-items: center; }
 .positions { font-size: 0.85rem; font-weight: 700; }
 
 /* A column's mark is read against the rows' numbers, so those have the columns' color. */
 .row-positions { grid-area: left; color: var(--column-mark); }
 .column-positions { grid-area: top; grid-auto-flow: column; color: var(--row-mark); }
 .row-tags { grid-area: right; width: 3.6rem; padding-left: 0.4rem; }
-.column-tags { grid-area: bottom; grid-auto-flow: column; width: var(--rack-size); padding-top: 0.5rem; }
+.column-tags { grid-area: bottom; grid-auto-flow: column; padding-top: 0.5rem; }
 
 .tag {
   position: relative;
@@ -51,6 +59,7 @@
   width: min(3.2rem, 100% - 2px);
   height: 2.5rem;
   min-height: 0;
+  max-height: 100%;
   padding: 0;
   border: 2px solid color-mix(in srgb, var(--mark) 45%, #fff);
   border-radius: 0.55rem;
@@ -77,7 +86,7 @@
 }
 
 .row-tags .seal { top: calc(50% - 0.625rem); right: -0.85rem; }
-.column-tags .seal { left: calc(50% - 0.625rem); bottom: -1.15rem; }
+.column-tags .seal { left: calc(50% - 0.625rem); top: calc(50% + 1em); }
 .seal :global(svg) { width: 0.75rem; height: 0.75rem; stroke-width: 3.5; }
 .is-balanced .seal { background: var(--level); }
 .is-blocked .seal { background: #b86e00; }
@@ -97,9 +106,20 @@
   .hanger { height: 1.8rem; }
   .roof { height: 0.6rem; }
   .cabin { padding: 0.35rem 0.35rem 0; }
-  .hold { grid-template-columns: 1.2rem auto auto; }
+  .hold { grid-template-columns: 1.2rem var(--rack-size) auto; }
   .row-tags { width: 3.1rem; }
   .tag { font-size: 1rem; height: 2.25rem; }
+
+  /* This keeps the mark from under the seal. */
+  .row-tags .tag { padding-right: 0.3rem; }
+}
+
+/* The sides give up what they can, so that six columns fit a window of 260 px. */
+@media (width < 18.5rem) {
+  .cabin { padding-inline: 0.2rem; }
+  .hold { grid-template-columns: 0.8rem var(--rack-size) auto; padding-right: 0.6rem; }
+  .row-tags { width: 2.4rem; padding-left: 0.05rem; }
+  .row-tags .tag { width: 100%; padding-right: 0.55rem; }
 }
 
 /* On a phone that's on its side, the height goes to the spaces and the tags. */
@@ -107,9 +127,9 @@
   .tram { padding-top: 0.2rem; }
   .hanger, .roof { display: none; }
   .cabin { border-radius: 1.2rem; }
-  .hold { grid-template-rows: 1.2rem auto auto; }
+  .hold { grid-template-rows: 1.2rem var(--rack-size) auto; }
   .row-tags { width: 3.3rem; }
   .column-tags { padding-top: 0.3rem; }
-  .tag { height: min(2.75rem, var(--rack-size) / 6 - 2px); }
+  .tag { height: clamp(var(--least-space), var(--rack-size) / 6 - 2px, 2.75rem); }
   .plate { padding: 0.55rem 0 0.15rem; font-size: 0.8rem; line-height: 1; }
 }

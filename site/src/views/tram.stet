@@ -8,7 +8,7 @@ import ./numbers { Mixed }
 import ./shelves { Shelves }
 
 pub view Tram() {
-  <section class="tram" aria-label="The tram">
+  <section class="tram" aria-label="The tram" style.--side={game.plan.side}>
     <svg class="hanger" viewBox="-100 -90 200 90" aria-hidden="true">
       <path class="cable" d="M-3000 -188 3000 52"/>
       <Hanger slope={0.04}/>
