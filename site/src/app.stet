@@ -5,6 +5,7 @@ import ./keys
 import ./rules/logbook { Logbook }
 import ./views/advice { Advice }
 import ./views/dock { Dock }
+import ./views/extras
 import ./views/masthead { Masthead }
 import ./views/ride { Ride }
 import ./views/seesaw { Readout, Seesaw }
@@ -12,9 +13,11 @@ import ./views/tools { Tools }
 import ./views/tram { Tram }
 import ./views/valley { Valley }
 
-// The player is asked before the extra run that's kept is replaced while it's under way.
-claim before Logbook.replace_extra(_, _) {
-  Logbook.is_extra_under_way returned false or dialog.confirm returned true
+// An extra run that's under way at the moment when it's replaced is one that the player has given
+// up.
+claim before Logbook.replace_extra(book, _) {
+  not book.is_extra_under_way()
+    or any extras.ask_to_replace() returned given_up { given_up == book.extra }
 }
 
 view Page() {

@@ -11,7 +11,7 @@ pub view Extras(on.open) {
     restart on @wanted
 
     grade = @wanted else return
-    if game.logbook.is_extra_under_way() and not await ask_to_replace() {
+    if game.logbook.is_extra_under_way() and (await ask_to_replace()) is none {
       @wanted = none
       return
     }
@@ -34,12 +34,21 @@ pub view Extras(on.open) {
   </div>
 }
 
-fn ask_to_replace() -> Bool {
-  await dialog.confirm(
+// Returns the id of the run that the player gives up, or none if they keep it. That's the one that
+// was kept when the question came up, whatever another tab has done since.
+pub fn ask_to_replace() -> Text? {
+  claim if result is some(id) {
+    id == old game.logbook.extra and dialog.confirm returned true
+  }
+
+  asked_about = copy game.logbook.extra
+  is_given_up = await dialog.confirm(
     "Replace your extra run?",
     detail: "You haven't finished it, and only the latest extra run is kept.",
     accept: "Replace it",
     decline: "Keep my run",
     is_destructive: true,
   )
+
+  if is_given_up { asked_about } else { none }
 }
