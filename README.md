@@ -35,10 +35,13 @@ over one. A line that could balance only by using a crossed space is told so. Hi
 they point out a wrong one, and build on the rest.
 
 **Only the latest extra run is kept.** You're asked before a new one replaces one that you've begun
-and haven't finished, and answer "Replace it" or "Keep my run". A tab that's still on a replaced run
-keeps its rack and its Undo, and can go on. But it isn't warned, and has no way back once it leaves.
-A reload counts as leaving, unless that tab has made a move since any other last made one or opened
-a run.
+and haven't finished, even if you began it in another tab while the new one was being made. "Keep my
+run" leaves it whole, and opens no new one. After "Replace it", that press asks again only if a
+different run would now be lost.
+
+A tab that's still on a replaced run keeps its rack and its Undo, and can go on. But it isn't warned,
+and has no way back once it leaves. A reload counts as leaving, unless that tab has made a move since
+any other last made one or opened a run.
 
 **"Empty the rack" doesn't ask.** It clears notes and guesses too. Undo brings them all back, but not
 after a reload, a change of run or another tab's move on that run.
@@ -196,10 +199,10 @@ The logbook is what's kept between visits.
 - Saving marks a run delivered only if its load is finished, and takes no such mark away.
 - Replacing the extra run erases no rack, note or guess but the last extra run's, and never a
   timetabled one's.
-- The page replaces the kept extra run only after a yes, or after finding that it isn't under way.
-  Telling whether it's under way, and that "Keep my run" means no, are only tested. The page looks
-  once, before it searches for the new run, so a move made in another tab during the search can be
-  lost unasked.
+- If the kept extra run is under way in the logbook at the moment when it's replaced, the player has
+  said yes to a question that came up while that run was kept. Telling whether it's under way, that
+  "Keep my run" means no, and that the question isn't asked needlessly are only tested. A browser has
+  no lock on its storage, so of two tabs that save within a few milliseconds, one can lose its change.
 - A saved rack comes back as it was, with its notes and guesses. Turning them into text and back is
   only tested.
 - A damaged rack that can still be read loses only a wheel that isn't listed, or a wheel's earlier

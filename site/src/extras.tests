@@ -1,6 +1,8 @@
 // Replacing the extra run while other tabs work on it.
+import json
 import test_tabs { BrowserTab, becomes_true, css, open_tab, wait }
 import ./player { load, place, rack_of }
+import ./rules/logbook { Logbook }
 
 with test_tabs
 
@@ -54,4 +56,65 @@ test "one tab is asked nothing about an untouched run, and just once about a beg
   press_new(tab, 6)
   tab.click("Replace it")
   expect has_opened(tab, 6)
+}
+
+const one_run = ". 1 2 . 3 . 4 . ."
+const another_run = "2 . 1 . 3 . 5 4 ."
+const crossed = "x . . . . . . . ."
+
+// Saves an extra run and its rack, as another tab would.
+fn keep(tab: BrowserTab, extra: Str, rack: Str, is_heard: Bool = true) {
+  var book = Logbook { extra }
+  book.racks[extra] = rack
+  tab.store(:local, "logbook", json.encode(book), is_heard: is_heard)
+}
+
+test "a yes covers more work on that run, but not another run that's under way" {
+  set_time_limit(120s)
+  (extra, rack, is_asked_again) = each(
+    (one_run, "x x . . . . . . .", false),
+    (another_run, crossed, true),
+    (another_run, ". . . . . . . . .", false),
+    (another_run, another_run, false),
+  )
+  tab = open_tab("/")
+  keep(tab, one_run, crossed)
+  press_new(tab, 6)
+
+  // The other tab acts while the question is up, or else during the search.
+  is_early = each(true, false)
+  if is_early { keep(tab, extra, rack) }
+  tab.click("Replace it")
+  expect tab.count(css(".space")) == 9
+  if not is_early { keep(tab, extra, rack) }
+  if is_asked_again {
+    expect becomes_true(10s, () => tab.is_visible(question))
+    wait(1s)
+    tab.click("Replace it")
+  }
+
+  expect has_opened(tab, 6)
+}
+
+test "a move that this tab hasn't heard of is asked about too" {
+  set_time_limit(120s)
+  tab = open_tab("/")
+  keep(tab, one_run, crossed, is_heard: false)
+  press_new(tab, 4)
+  expect becomes_true(10s, () => tab.is_visible(question))
+  for button in ["Keep my run", "Back to my extra run"] { tab.click(button) }
+  expect rack_of(tab) == "x . . / . . . / . . ."
+}
+
+test "with storage full, the question goes by the rack that the player sees" {
+  set_time_limit(120s)
+  is_begun = each(true, false)
+  tab = open_tab("/")
+  keep(tab, one_run, if is_begun { "" } else { crossed })
+  for target in [css("#timetable"), "Back to my extra run"] { tab.click(target) }
+  tab.set_storage_full(true)
+  load(tab, "x")
+  press_new(tab, 4)
+  if is_begun { tab.click("Replace it") }
+  expect has_opened(tab, 4)
 }

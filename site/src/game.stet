@@ -163,9 +163,17 @@ pub fn open(next: Run) {
   save()
 }
 
-pub fn open_new_extra(next: Run) {
-  @saved.change(book => book.replace_extra(next))
-  open(next)
+// Returns false, and opens nothing, if that would lose any run under way but the one with the id
+// `given_up`. It looks as it saves, since this tab may not have heard of another's latest move.
+pub fn open_new_extra(next: Run, given_up: Text?) -> Bool {
+  is_replaced = @saved.change(book => {
+    if book.is_extra_under_way() and given_up != book.extra { return false }
+    book.replace_extra(next)
+    true
+  })
+
+  if is_replaced { open(next) }
+  is_replaced
 }
 
 fn resume(kept: Attempt) {

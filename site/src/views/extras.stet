@@ -3,6 +3,7 @@ import random
 import widgets/dialog
 import ../game
 import ../rules/generator { Grade }
+import ../rules/timetable { Run }
 
 pub view Extras(on.open) {
   var wanted: Grade? = none
@@ -11,18 +12,20 @@ pub view Extras(on.open) {
     restart on @wanted
 
     grade = @wanted else return
-    if game.logbook.is_extra_under_way() and (await ask_to_replace()) is none {
-      @wanted = none
-      return
+
+    // This goes round again if another tab has begun a run that the player wasn't asked about.
+    loop {
+      var given_up: Text? = none
+      if game.logbook.is_extra_under_way() {
+        given_up = await ask_to_replace()
+        if given_up is none { break }
+      }
+
+      run = await find_run(grade)
+      if game.open_new_extra(run, given_up) { return on.open() }
     }
 
-    var rng = random.new(Random.bytes(8).load_le64(0))
-    loop {
-      _ = await Window.next_frame()
-      run = generator.try_once(grade, edit rng) else continue
-      game.open_new_extra(run)
-      return on.open()
-    }
+    @wanted = none
   }
 
   <div class="row extras">
@@ -32,6 +35,14 @@ pub view Extras(on.open) {
       </button>
     }
   </div>
+}
+
+fn find_run(grade: Grade) -> Run {
+  var rng = random.new(Random.bytes(8).load_le64(0))
+  loop {
+    _ = await Window.next_frame()
+    if generator.try_once(grade, edit rng) is some(run) { return run }
+  }
 }
 
 // Returns the id of the run that the player gives up, or none if they keep it. That's the one that
