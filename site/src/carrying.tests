@@ -1,5 +1,5 @@
 import test_tabs { BrowserTab, css, open_blank_tab, open_tab, wait }
-import ./player { load, place, rack_of, space }
+import ./player { load, open_run, place, rack_of, space, verdicts_of }
 
 with test_tabs
 
@@ -130,4 +130,33 @@ test "a drag that's still going when the tram leaves takes nothing off it" {
   tab.point_at(css("h1"), 20.0, 10.0)
   tab.pointer_up()
   expect tab.texts(css(".ride .cheese")) == ["2", "1", "3", "4"]
+}
+
+test "after a drag, the keys work from the space where the wheel landed" {
+  tab = open_run(3)
+  load(tab, "1 . . / . 6")
+  tab.drag(space(0), space(4))
+  tab.press("c")
+  expect tab.has_text(css(".seesaw h2"), "Column 2")
+  tab.press("backspace")
+  expect rack_of(tab) == "6 . . / . . . / . . ." and tab.is_visible("1 kg wheel")
+
+  tab.drag("4 kg wheel", space(6))
+  for key in ["right", "2"] { tab.press(key) }
+  expect rack_of(tab) == "6 . . / . . . / 4 2 ." and verdicts_of(tab)[2] == 'b'
+}
+
+test "a drop on a space that's partly out of view doesn't scroll the page" {
+  tab = open_run(3)
+  tab.resize(390, 520)
+  tab.scroll_by(css(".dock"), 0.0, tab.bounding_box(space(0)).y + 40.0)
+  before = tab.bounding_box(space(0))
+  expect before.y < 0.0
+  tab.point_at("4 kg wheel", 20.0, 20.0)
+  tab.pointer_down()
+  tab.point_at(space(0), 20.0, 70.0)
+  tab.pointer_up()
+  wait(1s)
+  expect rack_of(tab) == "4 . . / . . . / . . ." and tab.is_focused(space(0))
+  expect tab.bounding_box(space(0)) == before
 }
