@@ -249,6 +249,13 @@ fn expect_same_rack(tab: BrowserTab, model: Model) {
   expect center_of(tab) == model.center(tags.find(pressed) else panic("no line is selected"))
 }
 
+fn expect_same_remarks(tab: BrowserTab, model: Model) {
+  for spot in 0..9 {
+    name = tab.attribute(space(spot), "aria-label") else ""
+    expect ((name.cut(':').1 else "").cut_text(", ").1 else "") == model.work.remarks(spot)
+  }
+}
+
 test "the rack, its history, the dock and the tags agree with a plain model" {
   set_time_limit(120s)
   tab = open_tab("/")
@@ -276,9 +283,70 @@ test "notes and guesses agree with the model too, and change no verdict" {
     expect tab.is_enabled("Try a guess") == model.can_guess()
     expect tab.is_disabled("Empty the rack") == (model.work == Work {})
     expect tab.attribute("Pencil", "aria-pressed") == "{model.has_pencil}"
-    for spot in 0..9 {
-      name = tab.attribute(space(spot), "aria-label") else ""
-      expect ((name.cut(':').1 else "").cut_text(", ").1 else "") == model.work.remarks(spot)
-    }
+    expect_same_remarks(tab, model)
+  }
+}
+
+// It goes by way of the title, so that it's a drag even if it ends where it began.
+fn carry(tab: BrowserTab, from: Str, to: Str, is_finger: Bool) {
+  if is_finger {
+    tab.finger_down(from, 20.0, 20.0)
+    for target in [css("h1")[..], to] { tab.finger_move(target, 20.0, 20.0) }
+    tab.finger_up()
+  } else {
+    tab.point_at(from, 20.0, 20.0)
+    tab.pointer_down()
+    for target in [css("h1")[..], to] { tab.point_at(target, 20.0, 20.0) }
+    tab.pointer_up()
+  }
+}
+
+// Presses keys wherever the focus is, and expects them to work from this spot.
+fn expect_keys_from(tab: BrowserTab, edit model: Model, spot: Spot, edit rng: random.Rng) {
+  (row, column) = (spot / 3, spot % 3)
+  for (key, line) in [("r", "Row {row + 1}"), ("c", "Column {column + 1}")] {
+    tab.press(key)
+    expect tab.has_text(css(".seesaw h2"), line)
+  }
+
+  (arrow, next) = match rng.below(8) {
+    0 if column > 0 => ("left", spot - 1)
+    1 if column < 2 => ("right", spot + 1)
+    2 if row > 0 => ("up", spot - 3)
+    3 if row < 2 => ("down", spot + 3)
+    else => ("", spot)
+  }
+
+  (key, step) = match rng.below(6) {
+    0 => ("x", Step.cross(next))
+    1 => ("backspace", :clear(next))
+    2 => ("delete", :clear(next))
+    else => ("3", :wheel(next, 3))
+  }
+
+  if arrow != "" { tab.press(arrow) }
+  tab.press(key)
+  model.take_step(step)
+}
+
+test "after any drag, every key works from the last space that the wheel was in" {
+  set_time_limit(4m)
+  is_finger = each(false, true)
+  tab = open_tab("/")
+  var model = Model {}, rng = random.new(if is_finger { 1 } else { 0 })
+  for turn in 0..24 {
+    if turn % 6 == 5 { take_step(tab, edit model, :pencil) }
+    weight = Digit(rng.below(4) + 1)
+    from = model.work.rack.find(:wheel(weight))
+    source = if from is some(old_spot) { space(old_spot) } else { "{weight} kg wheel" }
+
+    // Some wheels leave the rack, and some come back to their own space.
+    is_taken_out = from is not none and turn % 4 == 0
+    spot = Spot(if from is some(old_spot) and turn % 4 < 2 { old_spot } else { rng.below(9) })
+    carry(tab, source, if is_taken_out { css(".prompt") } else { space(spot) }, is_finger)
+    model.take_step(if is_taken_out { :clear(spot) } else { :wheel(spot, weight) })
+    expect_keys_from(tab, edit model, spot, edit rng)
+    expect_same_rack(tab, model)
+    expect_same_remarks(tab, model)
   }
 }
