@@ -46,6 +46,10 @@ any other last made one or opened a run.
 **"Empty the rack" doesn't ask.** It clears notes and guesses too. Undo brings them all back, but not
 after a reload, a change of run or another tab's move on that run.
 
+**After a wheel is dropped on a space, the keys work from that space.** That's the digits, X,
+Backspace, Delete, the arrows, R and C, with the pencil on or off. If it's dragged out of the rack,
+they work from the space that it left. A drop doesn't scroll the page.
+
 **Where the line balances now**
 
 - The seesaw's card has a sentence for the selected line as it stands, such as "Balances now at 4.00,
@@ -227,8 +231,9 @@ The logbook is what's kept between visits.
 - All that the page draws and does. Page tests read back the marks, verdicts, sums, hints and ride,
   and try interrupted drags, unsteady presses, the keys, two tabs, full storage and a phone's screen.
   Two play beside a plain model, through notes, guesses, undo, reloads and changes of run, and read
-  where the selected line balances as they go. Others measure where the triangles and notes are, and
-  what's in view on a phone, upright and on its side.
+  where the selected line balances as they go. A third presses keys after drags by mouse and finger.
+  Others measure where the triangles and notes are, and what's in view on a phone, upright and on its
+  side.
 - That each number and tag is at its own line, and can be read. A page test measures them in windows
   from 195 px wide, and test/enlarged_text.mjs does so with fonts of 20 and 24 px.
 

@@ -55,11 +55,15 @@ task call_off_at_departure {
 }
 
 fn drop() {
-  if @wheel is some(weight) and spot_at(@pointer) != game.spot_of(weight) {
-    if spot_at(@pointer) is some(spot) {
-      game.put(spot, :wheel(weight))
-    } else {
-      game.take_back(weight)
+  if @wheel is some(weight) {
+    (from, to) = (game.spot_of(weight), spot_at(@pointer))
+    if to != from {
+      if to is some(spot) { game.put(spot, :wheel(weight)) } else { game.take_back(weight) }
+    }
+
+    // The keys go on from the last space that the wheel was in.
+    if (to else from) is some(spot) {
+      document.element("button#space-{spot}").focus(prevent_scroll: true)
     }
   }
 
