@@ -160,3 +160,16 @@ test "a drop on a space that's partly out of view doesn't scroll the page" {
   expect rack_of(tab) == "4 . . / . . . / . . ." and tab.is_focused(space(0))
   expect tab.bounding_box(space(0)) == before
 }
+
+test "a finger that carries a wheel just over its space's edge doesn't tap that space too" {
+  tab = open_blank_tab()
+  tab.add_touch_screen()
+  tab.visit("/")
+  place(tab, 1, 0)
+  edge = tab.bounding_box(space(0)).width
+  tab.finger_down(space(0), edge - 3.0, 40.0)
+  tab.finger_move(space(0), edge + 5.0, 40.0)
+  tab.finger_up()
+  wait(400ms)
+  expect rack_of(tab) == ". 1 . / . . . / . . ." and tab.is_focused(space(1))
+}
