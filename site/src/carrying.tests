@@ -173,3 +173,33 @@ test "a finger that carries a wheel just over its space's edge doesn't tap that 
   wait(400ms)
   expect rack_of(tab) == ". 1 . / . . . / . . ." and tab.is_focused(space(1))
 }
+
+test "a finger's drag over any edge of a space does the same, however short it is" {
+  set_time_limit(120s)
+  tab = open_blank_tab()
+  tab.add_touch_screen()
+  tab.visit("/")
+  if each(false, true) { tab.click("Pencil") }
+  half = tab.bounding_box(space(3)).width / 2.0
+
+  // Going left takes the wheel out of the rack.
+  for (across, down, focused) in [(1.0, 0.0, 4), (0.0, 1.0, 6), (0.0, -1.0, 0), (-1.0, 0.0, 3)] {
+    var screens = List<Text>()
+    for pixels in [40.0, 10.0, 5.0] {
+      tab.store(:local, "logbook", `{"racks":{"2 1 . . 3 . . . 4":". . . 1 . . . . ."}}`)
+      (start, end) = (half - 3.0, half + pixels)
+      tab.finger_down(space(3), half + across * start, half + down * start)
+      tab.finger_move(space(3), half + across * end, half + down * end)
+      tab.finger_up()
+      wait(400ms)
+      expect tab.is_focused(space(focused))
+      screens.push(tab.screen())
+    }
+
+    expect screens.all(screen => screen == screens[0])
+  }
+
+  // The next tap counts.
+  tab.tap(space(8))
+  expect rack_of(tab) == ". . . / . . . / . . x"
+}
