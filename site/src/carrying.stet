@@ -11,6 +11,9 @@ pub var wheel: Weight? = none
 // The spot under the pointer.
 pub var target: Size? = none
 
+// Whether the latest press on the rack has carried a wheel out of its space.
+pub var has_left = false
+
 live drag = dragging.drag<Weight>(
   on.lift: lift(value),
   on.follow: aim(),
@@ -19,6 +22,8 @@ live drag = dragging.drag<Weight>(
 )
 
 pub live pointer: Point = @drag.pointer
+
+pub fn begin_press() { @has_left = false }
 
 // A wheel counts as a handle, so a finger doesn't have to rest on it first.
 pub fn grip(weight: Weight, event: PointerEvent) {
@@ -35,6 +40,7 @@ fn aim() {
   spot = spot_at(@pointer)
   if spot == @target { return }
   @target = spot
+  @has_left = true
 
   // An unsteady press is a click and nothing more. Once the wheel has left its place, the rack
   // takes the pointer, so that bringing it back isn't one.
