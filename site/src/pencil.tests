@@ -124,3 +124,13 @@ test "changing a note on a finished load doesn't send the tram off again" {
   wait(2s)
   expect notes_of(tab) == "2: 1" and tab.is_visible("All aboard")
 }
+
+test "rubbing out with the pencil on leaves the wheel picked" {
+  set_time_limit(120s)
+  tab = open_run(3)
+  for target in ["Pencil", "5 kg wheel", space(0)] { tab.click(target) }
+  for key in each("backspace", "delete", "backspace backspace").words() { tab.press(key) }
+  tab.click(space(1))
+  expect notes_of(tab) == "1: 5" and rack_of(tab) == bare
+  expect tab.attribute("5 kg wheel", "aria-pressed") == "true"
+}
