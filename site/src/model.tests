@@ -37,6 +37,8 @@ type Step =
   | wheel(Spot, Digit)
   | cross(Spot)
   | clear(Spot)
+  | pick(Digit)
+  | press(Spot)
   | undo
   | redo
   | switch_run
@@ -81,6 +83,20 @@ fn draw_trial_steps(edit rng: random.Rng, run: Int) -> List<Step> {
   }
 }
 
+// These mostly have a wheel in hand, and keep to a few spaces.
+fn draw_hand_step(edit rng: random.Rng, has_wheel: Bool) -> Step {
+  (spot, weight) = (Spot(rng.below(3)), Digit(rng.below(4) + 1))
+  if not has_wheel and rng.below(4) > 0 { return :pick(weight) }
+  match rng.below(12) {
+    0..=3 => :press(spot)
+    4..=7 => :clear(spot)
+    8 => :cross(spot)
+    9 => :wheel(spot, weight)
+    10 => :pick(weight)
+    else => :undo
+  }
+}
+
 // All that Undo restores. Each guess is the rack and the notes that it began with.
 data Work {
   rack: List<Space> = bare,
@@ -91,6 +107,7 @@ data Work {
 data Model {
   run: Int = 0,
   has_pencil: Bool = false,
+  held: Int? = none,
   work: Work = Work {},
   other_work: Work = Work {},
   past: List<Work> = [],
@@ -98,7 +115,13 @@ data Model {
 }
 
 fn Model.take_step(edit self, step: Step) {
+  if not @keeps_hand(step) { @held = none }
   match step {
+    :pick(weight) => match @work.rack.find(:wheel(weight)) {
+      some(spot) => @take_step(:clear(spot))
+      none => @held = if @held == weight { none } else { weight }
+    }
+    :press(spot) => @press(spot)
     :undo => if @past.pop() is some(earlier) { @future.push(replace(edit @work, earlier)) }
     :redo => if @future.pop() is some(later) { @past.push(replace(edit @work, later)) }
     :switch_run => self = Model { run: 1 - @run, work: @other_work, other_work: @work }
@@ -112,6 +135,32 @@ fn Model.take_step(edit self, step: Step) {
       @past.push(before)
       @future = []
     }
+  }
+}
+
+// Only noting and rubbing out with the pencil, and steps that change nothing, leave a wheel picked.
+// What a pick or a press does depends on the step that it comes to.
+fn Model.keeps_hand(self, step: Step) -> Bool {
+  match step {
+    :wheel(_, _) => @has_pencil
+    :clear(spot) => @has_pencil and @work.rack[spot] == :open
+    :pencil | :pick(_) | :press(_) => true
+    :undo => @past.is_empty()
+    :redo => @future.is_empty()
+    :try_guess => not @can_guess()
+    :go_back | :keep_guess => @work.guesses.is_empty()
+    :empty => @work == Work {}
+    :cross(_) | :switch_run | :same_run | :reload => false
+  }
+}
+
+fn Model.press(edit self, spot: Spot) {
+  match (@held, @work.rack[spot]) {
+    (some(held), :wheel(weight)) if weight == held => @held = none
+    (some(held), _) => @take_step(:wheel(spot, held))
+    (none, :wheel(weight)) => @held = weight
+    (none, :open) => @take_step(:cross(spot))
+    (none, :crossed) => @take_step(:clear(spot))
   }
 }
 
@@ -223,6 +272,8 @@ fn take_step(tab: BrowserTab, edit model: Model, step: Step) {
     :wheel(spot, weight) => tab.press_in(space(spot), "{weight}")
     :cross(spot) => tab.press_in(space(spot), "x")
     :clear(spot) => tab.press_in(space(spot), "delete")
+    :pick(weight) => tab.click(css(".place:nth-child({weight})"))
+    :press(spot) => tab.click(space(spot))
     :undo => tab.press_in(space(0), "ctrl+z")
     :redo => tab.press_in(space(0), "ctrl+shift+z")
     :switch_run => choose_run(tab, 2 - model.run)
@@ -243,6 +294,8 @@ fn expect_same_rack(tab: BrowserTab, model: Model) {
   expect tab.is_disabled("Undo") == model.past.is_empty()
   expect tab.is_disabled("Redo") == model.future.is_empty()
   expect tab.texts(css(".place:not(.is-loaded)")) == model.dock().map(weight => "{weight}")
+  picked = tab.texts(css(`.place[aria-pressed="true"]`)).join(" ")
+  expect picked == if model.held is some(weight) { "{weight}" } else { "" }
   expect verdicts_of(tab).replace(" ", "")
     == List.filled_by(6, line => model.verdict(line)).join("")
   pressed = tab.attribute(css(`.tag[aria-pressed="true"]`), "id") else ""
@@ -283,6 +336,19 @@ test "notes and guesses agree with the model too, and change no verdict" {
     expect tab.is_enabled("Try a guess") == model.can_guess()
     expect tab.is_disabled("Empty the rack") == (model.work == Work {})
     expect tab.attribute("Pencil", "aria-pressed") == "{model.has_pencil}"
+    expect_same_remarks(tab, model)
+  }
+}
+
+test "a picked wheel stays in hand for just as long as the model's does" {
+  set_time_limit(4m)
+  tab = open_tab("/")
+  var model = Model {}, rng = random.new(each(0..2))
+  for turn in 0..48 {
+    // The pencil is on for two turns in three.
+    if turn % 12 is 0 | 8 { take_step(tab, edit model, :pencil) }
+    take_step(tab, edit model, draw_hand_step(edit rng, model.held is not none))
+    expect_same_rack(tab, model)
     expect_same_remarks(tab, model)
   }
 }
