@@ -70,7 +70,8 @@ they work from the space that it left. A drop doesn't scroll the page.
   out. Only an open space takes a note, and only of a listed weight. Crossing out and taking back
   work as ever.
 - A picked wheel stays picked while you note, by press, drag or key. Press it again to put it down.
-- Backspace or Delete on an open space rubs out its notes, with the pencil on or off.
+- Backspace or Delete on an open space rubs out its notes, with the pencil on or off. With it on, a
+  picked wheel stays picked, even if there were none to rub out.
 - A wheel or a cross hides its space's notes, and doesn't erase them. A note is struck through while
   its wheel is in the rack.
 - A space with notes is still open. The ride shows no notes, and changing them on a finished load
@@ -231,9 +232,9 @@ The logbook is what's kept between visits.
 - All that the page draws and does. Page tests read back the marks, verdicts, sums, hints and ride,
   and try interrupted drags, unsteady presses, the keys, two tabs, full storage and a phone's screen.
   Two play beside a plain model, through notes, guesses, undo, reloads and changes of run, and read
-  where the selected line balances as they go. A third presses keys after drags by mouse and finger.
-  Others measure where the triangles and notes are, and what's in view on a phone, upright and on its
-  side.
+  where the selected line balances as they go. Two more use it to follow the picked wheel, and the
+  keys after drags by mouse and finger. Others measure where the triangles and notes are, and what's
+  in view on a phone, upright and on its side.
 - That each number and tag is at its own line, and can be read. A page test measures them in windows
   from 195 px wide, and test/enlarged_text.mjs does so with fonts of 20 and 24 px.
 

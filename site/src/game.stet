@@ -57,8 +57,10 @@ pub fn put(spot: Size, space: Space) {
   var next = copy @attempt
   if @is_pencil_on and space is :wheel(weight) {
     next.toggle_note(Note { spot, weight })
+  } else if space == :open and @rack.spaces[spot] == :open {
+    next.rub_out(spot)
+    if not @is_pencil_on { let_go() }
   } else {
-    if space == :open and @rack.spaces[spot] == :open { next.rub_out(spot) }
     next.put(spot, space)
     let_go()
   }
