@@ -125,10 +125,10 @@ test "the help explains notes and guesses, and lists the pencil's key" {
   }
 }
 
-test "the help explains where a line balances now, and what a gap of 0.00 means" {
+test "the help explains where a line balances now, and how a near miss reads" {
   tab = open_tab("/")
   tab.click("How to play")
-  for words in ["Where it balances now.", "two decimal places", "near miss shows as 0.00"] {
+  for words in ["Where it balances now.", "two decimal places", "0.005 reads “less than 0.01”"] {
     expect tab.has_text(css("dialog"), words)
   }
 }

@@ -67,8 +67,26 @@ test "a line that misses by a hair isn't said to be on its mark" {
 
   // Row 3 then balances at 47/14, which is 1/238 past its mark.
   for (weight, spot) in [(9, 14), (5, 15)] { place(tab, weight, spot) }
-  expect center_of(tab) == "Balances now at 3.36, which is 0.00 right of its mark."
+  expect center_of(tab) == "Balances now at 3.36, which is less than 0.01 right of its mark."
   expect not tab.is_visible("Balanced, exactly on its mark.")
+}
+
+test "a column that misses by a hair has its own side" {
+  tab = open_run(10)
+  for (weight, spot) in [(10, 3), (9, 8), (7, 13)] { place(tab, weight, spot) }
+  tab.click(css("#tag-column-4"))
+  expect center_of(tab) == "Balances now at 1.88, which is less than 0.01 above its mark."
+}
+
+test "a near miss, a miss of 2/221 and no miss each read differently" {
+  (row, ending) = each(
+    ("8 7", "1.47, which is less than 0.01 left of its mark."),
+    ("7 6", "1.46, which is 0.01 left of its mark."),
+    ("9 8", "1.47, on its mark."),
+  )
+  tab = open_run(9)
+  load(tab, row)
+  expect center_of(tab) == "Balances now at {ending}"
 }
 
 test "the sentence follows another tab's move, and a hint that takes a wheel out" {

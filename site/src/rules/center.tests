@@ -25,11 +25,18 @@ test "the gap is rounded from its own value, and not worked out from rounded fig
     == "Balances now at 1.33, which is 0.52 left of its mark."
 }
 
-test "a miss that rounds to nothing isn't on the mark, and keeps its side" {
+test "a miss that would round to nothing is less than 0.01, and keeps its side" {
   // These balance at 47/14 and 67/20.
   mark = Fraction { numerator: 57, denominator: 17 }
   expect describe(spaces(". . 9 5 . ."), mark, :row)
-    == "Balances now at 3.36, which is 0.00 right of its mark."
+    == "Balances now at 3.36, which is less than 0.01 right of its mark."
   expect describe(spaces("3 7 . . 10 ."), mark, :row)
-    == "Balances now at 3.35, which is 0.00 left of its mark."
+    == "Balances now at 3.35, which is less than 0.01 left of its mark."
+}
+
+test "a miss of just 0.005 is rounded up like any other" {
+  for (denominator, gap) in [(199, "0.01"), (200, "0.01"), (201, "less than 0.01")] {
+    expect describe(spaces("1 . ."), Fraction { numerator: denominator + 1, denominator }, :column)
+      == "Balances now at 1.00, which is {gap} above its mark."
+  }
 }
