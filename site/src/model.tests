@@ -259,7 +259,7 @@ fn Model.center(self, line: Int) -> Text {
   if short_by == 0 { return "{opening}, on its mark." }
 
   sides = if line < 3 { ("left of", "right of") } else { ("above", "below") }
-  gap = two_places(short_by.abs(), weight * denominator)
+  gap = two_places(short_by.abs(), weight * denominator).replace("0.00", "less than 0.01")
   "{opening}, which is {gap} {if short_by > 0 { sides.0 } else { sides.1 }} its mark."
 }
 

@@ -19,7 +19,14 @@ pub fn describe(spaces: [Space], mark: Fraction, axis: Axis) -> Text {
 
   gap = Fraction { numerator: miss.abs(), denominator: total_weight(spaces) * mark.denominator }
   side = if miss < 0 { axis.before } else { axis.beyond }
-  "Balances now at {center.decimal()}, which is {gap.decimal()} {side} its mark."
+  "Balances now at {center.decimal()}, which is {describe_gap(gap)} {side} its mark."
+}
+
+fn describe_gap(gap: Fraction) -> Text {
+  // A miss never reads as no gap.
+  claim result != "0.00"
+
+  gap.decimal()
 }
 
 // The center of mass is the moment over the weight, and the gap is that less the mark.
@@ -30,7 +37,13 @@ pub spec fn sentence(spaces: [Space], mark: Fraction, axis: Axis) -> Str {
   if balances(spaces, mark) { return "Balances now at {center}, on its mark." }
 
   beyond = exact_moment(spaces) * mark.denominator - mark.numerator * weight
-  gap = in_two_places(beyond.abs(), weight * mark.denominator)
+  is_near = 1000 * beyond.abs() < 5 * weight * mark.denominator
+  gap = if is_near {
+    "less than 0.01"
+  } else {
+    in_two_places(beyond.abs(), weight * mark.denominator)
+  }
+
   side = match axis {
     :row => if beyond < 0 { "left of" } else { "right of" }
     :column => if beyond < 0 { "above" } else { "below" }
