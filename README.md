@@ -59,7 +59,7 @@ they work from the space that it left. A drop doesn't scroll the page.
   trailing zeros kept. Tags, distances and pulls are fractions, and hints don't have the sentence.
 - A line with no wheel reads "Nothing on it to balance yet."
 - Only a line that balances exactly reads "Balances now at 4.40, on its mark." By rule 2, a miss of
-  less than 0.005 is still a miss, so it keeps its side: "which is 0.00 left of its mark."
+  less than 0.005 is still a miss, and keeps its side: "which is less than 0.01 left of its mark."
 - Crosses, notes and whether a wheel is tentative never change the sentence.
 
 **Pencil notes**
@@ -153,8 +153,8 @@ and that no rule hangs or crashes.
   side's exact total. The tilt is zero when the totals are equal. Otherwise it's toward the larger,
   by at least three tenths of a full tilt.
 - The sentence on where a line balances now has the right center of mass, gap and side. Each figure
-  is rounded to the nearest hundredth, with halves rounded up. Crosses, notes and guesses never
-  change it.
+  is rounded to the nearest hundredth, with halves rounded up, but a miss of less than 0.005 reads
+  "less than 0.01", and none reads "0.00". Crosses, notes and guesses never change the sentence.
 - That sentence says "on its mark" exactly when the line balances, and "Nothing on it to balance yet"
   exactly when the line has no wheel.
 

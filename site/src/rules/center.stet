@@ -26,7 +26,7 @@ fn describe_gap(gap: Fraction) -> Text {
   // A miss never reads as no gap.
   claim result != "0.00"
 
-  gap.decimal()
+  if 200 * gap.numerator < gap.denominator { "less than 0.01" } else { gap.decimal() }
 }
 
 // The center of mass is the moment over the weight, and the gap is that less the mark.

@@ -36,7 +36,7 @@ pub view Help(on.close) {
     </ul>
     <p>
       <strong>"Where it balances now. "</strong>
-      "The seesaw's card says where the selected line would balance with just the wheels that are in it, and how far that is from its mark, counting in spaces. Both figures are rounded to two decimal places, so a very near miss shows as 0.00. Only a line that balances exactly is “on its mark”."
+      "The seesaw's card says where the selected line would balance with just the wheels that are in it, and how far that is from its mark, counting in spaces. Both figures are rounded to two decimal places, but a miss of less than 0.005 reads “less than 0.01”, and is still a miss. Only a line that balances exactly is “on its mark”."
     </p>
     <p>
       <strong>"Pencil notes. "</strong>
