@@ -1,10 +1,10 @@
-import test_tabs { css, open_tab }
-import ./player { choose_run, figures, load, place, rack_of, space }
+import test_tabs { css }
+import ./player { figures, load, open_page, place, rack_of, space }
 
 with test_tabs
 
 test "a wheel is picked from the dock and put in a space" {
-  tab = open_tab("/")
+  tab = open_page()
   tab.click("3 kg wheel")
   expect tab.is_visible("Now pick a space for the 3 kg wheel.")
   tab.click(space(5))
@@ -14,7 +14,7 @@ test "a wheel is picked from the dock and put in a space" {
 }
 
 test "picking a wheel twice puts it down, and a press then makes or clears a cross" {
-  tab = open_tab("/")
+  tab = open_page()
   tab.click("3 kg wheel")
   tab.click("3 kg wheel")
   tab.click(space(1))
@@ -24,7 +24,7 @@ test "picking a wheel twice puts it down, and a press then makes or clears a cro
 }
 
 test "a wheel in the rack can stay, move, trade places or go back" {
-  tab = open_tab("/")
+  tab = open_page()
   load(tab, "1 2 x")
   for spot in [0, 0, 0, 2] { tab.click(space(spot)) }
   expect rack_of(tab) == ". 2 1 / . . . / . . ."
@@ -37,7 +37,7 @@ test "a wheel in the rack can stay, move, trade places or go back" {
 }
 
 test "each mark is drawn at its position" {
-  tab = open_tab("/")
+  tab = open_page()
 
   // Row 1 balances at 1 1/3, and column 2 at 1 3/4.
   expect tab.count(css(`#rack .mark[transform="translate(83.3 86.0) rotate(0)"]`)) == 1
@@ -45,7 +45,7 @@ test "each mark is drawn at its position" {
 }
 
 test "a full rack that doesn't balance isn't finished" {
-  tab = open_tab("/")
+  tab = open_page()
   load(tab, "2 1 . / . 4 . / . . 3")
   expect tab.is_visible("Every wheel is in, but not every line balances.")
   for spot in [4, 8] { tab.click(space(spot)) }
@@ -53,7 +53,7 @@ test "a full rack that doesn't balance isn't finished" {
 }
 
 test "crossing the rest and emptying the rack are one step each, to undo and redo" {
-  tab = open_tab("/")
+  tab = open_page()
   expect tab.is_disabled("Undo") and tab.is_disabled("Empty the rack")
   place(tab, 3, 4)
   tab.click(css("#tag-column-2"))
@@ -69,7 +69,7 @@ test "crossing the rest and emptying the rack are one step each, to undo and red
 }
 
 test "a wheel that's put back where it was makes no step" {
-  tab = open_tab("/")
+  tab = open_page()
   place(tab, 3, 4)
   tab.double_click(space(4))
   tab.click("Undo")
@@ -77,7 +77,7 @@ test "a wheel that's put back where it was makes no step" {
 }
 
 test "the keys move, place, cross out, weigh and undo" {
-  tab = open_tab("/")
+  tab = open_page()
   tab.focus(space(0))
 
   // The arrows stop at the edges, and this load has no 9.
@@ -95,7 +95,7 @@ test "the keys move, place, cross out, weigh and undo" {
 }
 
 test "Escape lets go of a wheel" {
-  tab = open_tab("/")
+  tab = open_page()
   tab.click("3 kg wheel")
   tab.press("escape")
   tab.click(space(0))
@@ -103,7 +103,7 @@ test "Escape lets go of a wheel" {
 }
 
 test "the help has an example that balances" {
-  tab = open_tab("/")
+  tab = open_page()
   tab.click("How to play")
   expect figures(tab, "dialog .sum") == ["1 × 4/3 = 4/3", "2 × 2/3 = 4/3"]
   tab.click("Close")
@@ -111,7 +111,7 @@ test "the help has an example that balances" {
 }
 
 test "the help explains notes and guesses, and lists the pencil's key" {
-  tab = open_tab("/")
+  tab = open_page()
   tab.click("How to play")
   tab.click(css("dialog summary"))
   for words in [
@@ -126,7 +126,7 @@ test "the help explains notes and guesses, and lists the pencil's key" {
 }
 
 test "the help explains where a line balances now, and how a near miss reads" {
-  tab = open_tab("/")
+  tab = open_page()
   tab.click("How to play")
   for words in ["Where it balances now.", "two decimal places", "0.005 reads “less than 0.01”"] {
     expect tab.has_text(css("dialog"), words)
@@ -134,10 +134,8 @@ test "the help explains where a line balances now, and how a near miss reads" {
 }
 
 test "the largest rack and its dock fit a phone and a laptop" {
-  tab = open_tab("/")
   (width, height) = each((360, 700), (1000, 700), (1280, 800))
-  tab.resize(width, height)
-  choose_run(tab, 12)
+  tab = open_page(run: 12, window: (width, height))
   for part in [".cabin", ".dock"] {
     box = tab.bounding_box(css(part))
     expect box.x >= 0.0 and box.x + box.width <= F64(width) and box.y + box.height <= F64(height)
@@ -147,5 +145,5 @@ test "the largest rack and its dock fit a phone and a laptop" {
 
 test "random play never breaks the page" {
   set_time_limit(120s)
-  open_tab("/").run_random_steps(80)
+  open_page().run_random_steps(80)
 }

@@ -1,7 +1,7 @@
 // Plays at random around a hint, beside a plain model of when the conductor's card has one.
 import random
-import test_tabs { BrowserTab, css, open_tab, wait }
-import ./player { choose_run, rack_of, space }
+import test_tabs { BrowserTab, css, wait }
+import ./player { choose_run, open_page, rack_of, space }
 import ./rules/attempt { Attempt }
 import ./rules/balance { Space }
 import ./rules/hints { Hint }
@@ -97,9 +97,8 @@ test "the card has a hint from when it's asked for until it first goes, and at n
   seed = each(0..4)
   number = 2 + seed % 2
   run = runs[number - 1]
-  tab = open_tab("/")
-  choose_run(tab, number)
-  other = open_tab("/")
+  tab = open_page(run: number)
+  other = open_page()
   var rng = random.new(seed)
   for _ in 0..3 {
     given = ask(tab, run, rng.below(2) == 0)

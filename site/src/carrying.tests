@@ -1,10 +1,10 @@
-import test_tabs { BrowserTab, css, open_blank_tab, open_tab, wait }
-import ./player { load, open_run, place, rack_of, space, verdicts_of }
+import test_tabs { BrowserTab, css, wait }
+import ./player { load, open_page, place, rack_of, space, verdicts_of }
 
 with test_tabs
 
 test "a wheel is dragged into the rack, within it, and out of it" {
-  tab = open_tab("/")
+  tab = open_page()
   tab.drag("3 kg wheel", space(5))
   expect rack_of(tab) == ". . . / . . 3 / . . ."
   tab.drag(space(5), space(6))
@@ -15,7 +15,7 @@ test "a wheel is dragged into the rack, within it, and out of it" {
 }
 
 test "a drag that ends where it began leaves the wheel there" {
-  tab = open_tab("/")
+  tab = open_page()
   place(tab, 3, 4)
   tab.point_at(space(4), 20.0, 20.0)
   tab.pointer_down()
@@ -28,7 +28,7 @@ test "a drag that ends where it began leaves the wheel there" {
 }
 
 test "Escape calls a drag off" {
-  tab = open_tab("/")
+  tab = open_page()
   tab.point_at("3 kg wheel", 20.0, 20.0)
   tab.pointer_down()
   tab.point_at(space(4), 20.0, 20.0)
@@ -39,10 +39,7 @@ test "Escape calls a drag off" {
 }
 
 test "a finger can tap or drag, and a touch that's interrupted changes nothing" {
-  tab = open_blank_tab()
-  tab.add_touch_screen()
-  tab.resize(390, 800)
-  tab.visit("/")
+  tab = open_page(window: (390, 800), has_touch: true)
   tab.tap("2 kg wheel")
   tab.tap(space(0))
   tab.finger_down("1 kg wheel", 20.0, 20.0)
@@ -57,9 +54,7 @@ test "a finger can tap or drag, and a touch that's interrupted changes nothing" 
 }
 
 test "a slow tap still picks a wheel" {
-  tab = open_blank_tab()
-  tab.add_touch_screen()
-  tab.visit("/")
+  tab = open_page(has_touch: true)
   tab.finger_down("2 kg wheel", 20.0, 20.0)
   wait(400ms)
   tab.finger_move("2 kg wheel", each(20.0, 28.0), 20.0)
@@ -69,7 +64,7 @@ test "a slow tap still picks a wheel" {
 }
 
 test "an unsteady click puts the held wheel in place of another" {
-  tab = open_tab("/")
+  tab = open_page()
   place(tab, 3, 4)
   tab.click("2 kg wheel")
   tab.point_at(space(4), 20.0, 20.0)
@@ -97,9 +92,7 @@ fn press_slipping(tab: BrowserTab, pressed: Str, pixels: F64, is_finger: Bool) {
 test "a press that slips within its place does just what a steady one does" {
   set_time_limit(120s)
   is_finger = each(false, true)
-  tab = open_blank_tab()
-  if is_finger { tab.add_touch_screen() }
-  tab.visit("/")
+  tab = open_page(has_touch: is_finger)
 
   // Each wheel is pressed with an empty hand, with itself in hand, and with the other one.
   wheels: List<Text> = ["2 kg wheel", space(4)]
@@ -120,8 +113,7 @@ test "a press that slips within its place does just what a steady one does" {
 }
 
 test "a drag that's still going when the tram leaves takes nothing off it" {
-  tab = open_tab("/")
-  tab.set_reduced_motion(true)
+  tab = open_page(is_still: true)
   load(tab, "2 1 . / . 3 . / . . 4")
   tab.point_at(space(4), 20.0, 20.0)
   tab.pointer_down()
@@ -133,7 +125,7 @@ test "a drag that's still going when the tram leaves takes nothing off it" {
 }
 
 test "after a drag, the keys work from the space where the wheel landed" {
-  tab = open_run(3)
+  tab = open_page(run: 3)
   load(tab, "1 . . / . 6")
   tab.drag(space(0), space(4))
   tab.press("c")
@@ -147,8 +139,7 @@ test "after a drag, the keys work from the space where the wheel landed" {
 }
 
 test "a drop on a space that's partly out of view doesn't scroll the page" {
-  tab = open_run(3)
-  tab.resize(390, 520)
+  tab = open_page(run: 3, window: (390, 520))
   tab.scroll_by(css(".dock"), 0.0, tab.bounding_box(space(0)).y + 40.0)
   before = tab.bounding_box(space(0))
   expect before.y < 0.0
@@ -162,9 +153,7 @@ test "a drop on a space that's partly out of view doesn't scroll the page" {
 }
 
 test "a finger that carries a wheel just over its space's edge doesn't tap that space too" {
-  tab = open_blank_tab()
-  tab.add_touch_screen()
-  tab.visit("/")
+  tab = open_page(has_touch: true)
   place(tab, 1, 0)
   edge = tab.bounding_box(space(0)).width
   tab.finger_down(space(0), edge - 3.0, 40.0)
@@ -176,9 +165,7 @@ test "a finger that carries a wheel just over its space's edge doesn't tap that 
 
 test "a finger's drag over any edge of a space does the same, however short it is" {
   set_time_limit(120s)
-  tab = open_blank_tab()
-  tab.add_touch_screen()
-  tab.visit("/")
+  tab = open_page(has_touch: true)
   if each(false, true) { tab.click("Pencil") }
   half = tab.bounding_box(space(3)).width / 2.0
 

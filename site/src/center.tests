@@ -1,13 +1,13 @@
 // The seesaw's sentence on where the selected line balances now.
-import test_tabs { css, open_tab, wait }
-import ./player { center_of, load, note, open_run, place, space }
+import test_tabs { css, wait }
+import ./player { center_of, load, note, open_page, place, space }
 
 with test_tabs
 
 const nothing = "Nothing on it to balance yet."
 
 test "a line with only a cross and a note has nothing to balance" {
-  tab = open_run(12)
+  tab = open_page(run: 12)
   expect center_of(tab) == nothing
   load(tab, "x")
   note(tab, 3, [6])
@@ -15,7 +15,7 @@ test "a line with only a cross and a note has nothing to balance" {
 }
 
 test "a row goes from left of its mark to right of it, and then onto it" {
-  tab = open_run(12)
+  tab = open_page(run: 12)
   place(tab, 6, 3)
   expect center_of(tab) == "Balances now at 4.00, which is 0.40 left of its mark."
   place(tab, 4, 5)
@@ -25,7 +25,7 @@ test "a row goes from left of its mark to right of it, and then onto it" {
 }
 
 test "a column is below or above its mark, and the sentence follows the selection" {
-  tab = open_run(3)
+  tab = open_page(run: 3)
   load(tab, "1 . . / . . . / 4")
   tab.click(css("#tag-column-1"))
   expect center_of(tab) == "Balances now at 2.60, which is 0.23 below its mark."
@@ -36,7 +36,7 @@ test "a column is below or above its mark, and the sentence follows the selectio
 }
 
 test "swapping two wheels changes the sentence, and a cross doesn't" {
-  tab = open_run(3)
+  tab = open_page(run: 3)
   load(tab, "3 5")
   expect center_of(tab) == "Balances now at 1.63, which is 0.23 left of its mark."
   for spot in [0, 1] { tab.click(space(spot)) }
@@ -48,7 +48,7 @@ test "swapping two wheels changes the sentence, and a cross doesn't" {
 test "the sentence follows a guess, going back, Undo and a reload" {
   short = "Balances now at 1.00, which is 0.86 left of its mark."
   level = "Balances now at 1.86, on its mark."
-  tab = open_run(3)
+  tab = open_page(run: 3)
   place(tab, 1, 0)
   expect center_of(tab) == short
   tab.click("Try a guess")
@@ -63,7 +63,7 @@ test "the sentence follows a guess, going back, Undo and a reload" {
 }
 
 test "a line that misses by a hair isn't said to be on its mark" {
-  tab = open_run(12)
+  tab = open_page(run: 12)
 
   // Row 3 then balances at 47/14, which is 1/238 past its mark.
   for (weight, spot) in [(9, 14), (5, 15)] { place(tab, weight, spot) }
@@ -72,7 +72,7 @@ test "a line that misses by a hair isn't said to be on its mark" {
 }
 
 test "a column that misses by a hair has its own side" {
-  tab = open_run(10)
+  tab = open_page(run: 10)
   for (weight, spot) in [(10, 3), (9, 8), (7, 13)] { place(tab, weight, spot) }
   tab.click(css("#tag-column-4"))
   expect center_of(tab) == "Balances now at 1.88, which is less than 0.01 above its mark."
@@ -84,14 +84,14 @@ test "a near miss, a miss of 2/221 and no miss each read differently" {
     ("7 6", "1.46, which is 0.01 left of its mark."),
     ("9 8", "1.47, on its mark."),
   )
-  tab = open_run(9)
+  tab = open_page(run: 9)
   load(tab, row)
   expect center_of(tab) == "Balances now at {ending}"
 }
 
 test "the sentence follows another tab's move, and a hint that takes a wheel out" {
-  tab = open_run(3)
-  place(open_tab("/"), 5, 2)
+  tab = open_page(run: 3)
+  place(open_page(), 5, 2)
   wait(1s)
   expect center_of(tab) == "Balances now at 3.00, which is 1.14 right of its mark."
   tab.click("Hint")

@@ -1,13 +1,12 @@
 import json
-import test_tabs { BrowserTab, css, open_tab, wait }
-import ./player { choose_run, figures, load, place, rack_of, space }
+import test_tabs { BrowserTab, css, wait }
+import ./player { choose_run, figures, load, open_page, place, rack_of, space }
 import ./rules/logbook { Logbook }
 
 with test_tabs
 
 test "a hint nudges, then shows its ways, and then fills in what they agree on" {
-  tab = open_tab("/")
-  choose_run(tab, 2)
+  tab = open_page(run: 2)
   load(tab, ". . . / x . . / x")
   tab.click("Hint")
   expect tab.is_visible("Look at row 2") and tab.has_text(css(".seesaw h2"), "Row 2")
@@ -24,8 +23,7 @@ test "a hint nudges, then shows its ways, and then fills in what they agree on" 
 }
 
 test "a hint stays while it's carried out by hand, and goes if what it rests on changes" {
-  tab = open_tab("/")
-  choose_run(tab, 2)
+  tab = open_page(run: 2)
   load(tab, ". . . / x . . / x")
   tab.click("Hint")
   place(tab, 3, 4)
@@ -40,7 +38,7 @@ test "a hint stays while it's carried out by hand, and goes if what it rests on 
 }
 
 test "a hint points out a mistake that no line shows yet" {
-  tab = open_tab("/")
+  tab = open_page()
   place(tab, 4, 0)
   tab.click("Hint")
   expect tab.is_visible("The 4 kg wheel in row 1, column 1 doesn't belong there.")
@@ -50,8 +48,7 @@ test "a hint points out a mistake that no line shows yet" {
 
 test "hints alone finish the hardest run" {
   set_time_limit(120s)
-  tab = open_tab("/")
-  choose_run(tab, 12)
+  tab = open_page(run: 12)
   while tab.is_enabled("Hint") {
     for button in ["Hint", "Show me", "Fill it in"] { tab.click(button) }
   }
@@ -60,8 +57,7 @@ test "hints alone finish the hardest run" {
 }
 
 test "a hint lists every way, and says which line each of the others spoils" {
-  tab = open_tab("/")
-  choose_run(tab, 12)
+  tab = open_page(run: 12)
   for _ in 0..3 {
     for button in ["Hint", "Show me", "Fill it in"] { tab.click(button) }
   }
@@ -87,8 +83,7 @@ test "a hint lists every way, and says which line each of the others spoils" {
 }
 
 test "a hint with several ways left fills in only what they share" {
-  tab = open_tab("/")
-  choose_run(tab, 3)
+  tab = open_page(run: 3)
   for button in ["Hint", "Show me"] { tab.click(button) }
   expect tab.texts(css(".ways li")) == ["× 1 ×", "× 3 ×", "× 5 ×"]
   expect tab.is_visible("Whichever it is, spaces 1 and 3 stay empty.")
@@ -97,7 +92,7 @@ test "a hint with several ways left fills in only what they share" {
 }
 
 test "a hint points out a wrong cross, and takes out nothing else" {
-  tab = open_tab("/")
+  tab = open_page()
   load(tab, "2 x x")
   tab.click("Hint")
   expect tab.is_visible("The cross in row 1, column 2 doesn't belong there.")
@@ -106,8 +101,7 @@ test "a hint points out a wrong cross, and takes out nothing else" {
 }
 
 test "a hint isn't filled in over a mistake that was made after it was given" {
-  tab = open_tab("/")
-  choose_run(tab, 2)
+  tab = open_page(run: 2)
   load(tab, ". . . / x . . / x")
   for button in ["Hint", "Show me"] { tab.click(button) }
   load(tab, "3 . . / . 5 .")
@@ -120,8 +114,7 @@ test "a hint isn't filled in over a mistake that was made after it was given" {
 }
 
 test "a nudge gives the weights that its count of ways rests on" {
-  tab = open_tab("/")
-  choose_run(tab, 3)
+  tab = open_page(run: 3)
   tab.click("Hint")
 
   // The other two columns weigh multiples of 8 and of 2, so this one's weight is odd.
@@ -132,7 +125,7 @@ test "a nudge gives the weights that its count of ways rests on" {
 }
 
 test "a way isn't said to spoil a line that it finishes and balances" {
-  tab = open_tab("/")
+  tab = open_page()
   id = "6 . . . 5 . 4 . . 7 2 . . 1 . 3"
   var book = Logbook { current: id, extra: id }
   book.racks[id] = ". x x x . . . x . . . x x . . ."
@@ -159,9 +152,7 @@ fn has_the_tip(tab: BrowserTab) -> Bool {
 
 test "a hint doesn't come back on a second try, and the next one begins with its nudge" {
   set_time_limit(120s)
-  tab = open_tab("/")
-  tab.set_reduced_motion(true)
-  choose_run(tab, 3)
+  tab = open_page(run: 3, is_still: true)
   for button in ["Hint", "Show me"] { tab.click(button) }
   expect tab.is_visible("Look at column 3") and tab.count(css(".strip")) == 3
   load(tab, "1 6 x / 3 x 5 / 4 2 x")
@@ -174,8 +165,7 @@ test "a hint doesn't come back on a second try, and the next one begins with its
 }
 
 test "a mistake that's made again isn't pointed out unasked" {
-  tab = open_tab("/")
-  choose_run(tab, 3)
+  tab = open_page(run: 3)
   place(tab, 5, 0)
   tab.click("Hint")
   expect tab.is_visible("The 5 kg wheel in row 1, column 1 doesn't belong there.")
@@ -186,8 +176,7 @@ test "a mistake that's made again isn't pointed out unasked" {
 }
 
 test "a hint outlasts a wheel that's tried and taken back, but not a visit to another run" {
-  tab = open_tab("/")
-  choose_run(tab, 3)
+  tab = open_page(run: 3)
   tab.click("Hint")
   place(tab, 3, 0)
   expect tab.is_visible("Look at column 3")
@@ -198,11 +187,10 @@ test "a hint outlasts a wheel that's tried and taken back, but not a visit to an
 }
 
 test "another tab's move doesn't bring a hint back" {
-  tab = open_tab("/")
-  choose_run(tab, 3)
+  tab = open_page(run: 3)
   place(tab, 5, 0)
   tab.click("Hint")
-  other = open_tab("/")
+  other = open_page()
   other.click("Take back the 5 kg wheel")
   wait(1s)
   expect has_the_tip(tab)
@@ -212,8 +200,7 @@ test "another tab's move doesn't bring a hint back" {
 }
 
 test "putting a hint away reveals nothing and changes nothing" {
-  tab = open_tab("/")
-  choose_run(tab, 3)
+  tab = open_page(run: 3)
   tab.click("Hint")
   if each(false, true) { tab.click("Show me") }
   tab.click("I'll take it from here")
@@ -225,8 +212,7 @@ test "putting a hint away reveals nothing and changes nothing" {
 
 test "the hints begin with the marks on end spaces, and cross out the rest of those lines" {
   set_time_limit(120s)
-  tab = open_tab("/")
-  choose_run(tab, 12)
+  tab = open_page(run: 12)
   for (line, end, others) in [
     ("row 5", 1, "2, 3, 4, 5 and 6"),
     ("row 6", 6, "1, 2, 3, 4 and 5"),
@@ -250,8 +236,7 @@ test "the hints begin with the marks on end spaces, and cross out the rest of th
 }
 
 test "a mistake comes before an end mark, whether it's made before the hint or after" {
-  tab = open_tab("/")
-  choose_run(tab, 12)
+  tab = open_page(run: 12)
   is_after = each(false, true)
   if is_after {
     for button in ["Hint", "Show me"] { tab.click(button) }
@@ -264,8 +249,7 @@ test "a mistake comes before an end mark, whether it's made before the hint or a
 }
 
 test "an end mark's hint stays until its last cross is made by hand, and then stays gone" {
-  tab = open_tab("/")
-  choose_run(tab, 2)
+  tab = open_page(run: 2)
   tab.click("Hint")
   load(tab, "1 . . / x")
   expect tab.is_visible("Look at column 1")

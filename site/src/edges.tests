@@ -1,19 +1,10 @@
 // The numbers and tags along the rack's edges, in small windows.
 import random
-import test_tabs { BoundingBox, BrowserTab, css, open_blank_tab }
+import test_tabs { BoundingBox, BrowserTab, css }
 import ./layout { bottom, open_finished, right }
-import ./player { choose_run, figures, place, space }
+import ./player { figures, open_page, place, space }
 
 with test_tabs
-
-fn open_in_window(run: Int, width: Int, height: Int) -> BrowserTab {
-  tab = open_blank_tab()
-  tab.set_reduced_motion(true)
-  tab.visit("/")
-  choose_run(tab, run)
-  tab.resize(width, height)
-  tab
-}
 
 fn is_level(one: BoundingBox, other: BoundingBox) -> Bool {
   (one.y + bottom(one) - other.y - bottom(other)).abs() / 2.0 < 1.0
@@ -45,7 +36,7 @@ fn beside(tab: BrowserTab, spot: Int) -> List<Text> {
 test "in a narrow window, a wheel has its own row's number and tag beside it" {
   set_time_limit(120s)
   (width, height) = each((260, 533), (280, 653), (195, 400))
-  tab = open_in_window(12, width, height)
+  tab = open_page(run: 12, window: (width, height), is_still: true)
   place(tab, 3, 24)
   expect beside(tab, 24) == ["5", "1"]
   expect is_level(tab.bounding_box(css(".is-balanced .seal")), tab.bounding_box(space(24)))
@@ -59,7 +50,7 @@ test "in a narrow window, a wheel has its own row's number and tag beside it" {
 }
 
 test "in the narrowest window, the tag that's level with the last row selects that row" {
-  tab = open_in_window(7, 195, 400)
+  tab = open_page(run: 7, window: (195, 400), is_still: true)
   expect [0, 4, 8, 12].map(spot => beside(tab, spot).join(": "))
     == ["1: 1 10/11", "2: 2 3/8", "3: 3 4/5", "4: 2"]
   tab.click(css(".row-tags .tag", text: "2"))
@@ -129,7 +120,7 @@ test "in any window from 195 px wide, each number and tag is at its own line, an
 }
 
 test "a tram that's taller than a window on its side scrolls until the columns' tags show" {
-  tab = open_in_window(12, 563, 195)
+  tab = open_page(run: 12, window: (563, 195), is_still: true)
   tab.scroll_by(css(".dock"), 0.0, 120.0)
   expect tab.bounding_boxes(css(".column-tags .tag"))
     .all(box => 0.0 <= box.y and bottom(box) <= 195.0)

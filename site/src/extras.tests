@@ -1,7 +1,7 @@
 // Replacing the extra run while other tabs work on it.
 import json
-import test_tabs { BrowserTab, becomes_true, css, open_tab, wait }
-import ./player { load, place, rack_of }
+import test_tabs { BrowserTab, becomes_true, css, wait }
+import ./player { load, open_page, place, rack_of }
 import ./rules/logbook { Logbook }
 
 with test_tabs
@@ -19,10 +19,10 @@ fn has_opened(tab: BrowserTab, side: Int) -> Bool {
 
 test "a run that's begun in another tab during the search is asked about" {
   set_time_limit(120s)
-  first = open_tab("/")
+  first = open_page()
   press_new(first, 4)
   expect has_opened(first, 4)
-  second = open_tab("/")
+  second = open_page()
   press_new(second, 6)
   second.hide()
   expect second.count(css(".space")) == 16
@@ -46,7 +46,7 @@ test "a run that's begun in another tab during the search is asked about" {
 
 test "one tab is asked nothing about an untouched run, and just once about a begun one" {
   set_time_limit(120s)
-  tab = open_tab("/")
+  tab = open_page()
   for side in [4, 5] {
     press_new(tab, side)
     expect has_opened(tab, side)
@@ -77,7 +77,7 @@ test "a yes covers more work on that run, but not another run that's under way" 
     (another_run, ". . . . . . . . .", false),
     (another_run, another_run, false),
   )
-  tab = open_tab("/")
+  tab = open_page()
   keep(tab, one_run, crossed)
   press_new(tab, 6)
 
@@ -98,7 +98,7 @@ test "a yes covers more work on that run, but not another run that's under way" 
 
 test "a move that this tab hasn't heard of is asked about too" {
   set_time_limit(120s)
-  tab = open_tab("/")
+  tab = open_page()
   keep(tab, one_run, crossed, is_heard: false)
   press_new(tab, 4)
   expect becomes_true(10s, () => tab.is_visible(question))
@@ -109,7 +109,7 @@ test "a move that this tab hasn't heard of is asked about too" {
 test "with storage full, the question goes by the rack that the player sees" {
   set_time_limit(120s)
   is_begun = each(true, false)
-  tab = open_tab("/")
+  tab = open_page()
   keep(tab, one_run, if is_begun { "" } else { crossed })
   for target in [css("#timetable"), "Back to my extra run"] { tab.click(target) }
   tab.set_storage_full(true)

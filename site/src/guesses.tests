@@ -1,7 +1,7 @@
 // Trying a guess, and going back on it or keeping it.
-import test_tabs { BrowserTab, becomes_true, css, open_tab, wait }
+import test_tabs { BrowserTab, becomes_true, css, wait }
 import ./player {
-  choose_run, guesses_of, load, note, notes_of, open_run, place, rack_of, space, tentative_of,
+  choose_run, guesses_of, load, note, notes_of, open_page, place, rack_of, space, tentative_of,
   verdicts_of,
 }
 import ./rules/timetable { runs }
@@ -15,7 +15,7 @@ fn has_the_tip(tab: BrowserTab) -> Bool { tab.texts(css(".advice p")) == [runs[2
 
 test "going back restores the rack and its notes, through a reload and a change of run" {
   set_time_limit(120s)
-  tab = open_run(3)
+  tab = open_page(run: 3)
   place(tab, 3, 3)
   note(tab, 0, [1, 5])
   tab.click("Try a guess")
@@ -38,7 +38,7 @@ test "going back restores the rack and its notes, through a reload and a change 
 }
 
 test "guesses go three deep, and ending one leaves the earlier ones open" {
-  tab = open_run(3)
+  tab = open_page(run: 3)
   for (weight, spot) in [(1, 0), (6, 1), (3, 3)] {
     tab.click("Try a guess")
     place(tab, weight, spot)
@@ -54,7 +54,7 @@ test "guesses go three deep, and ending one leaves the earlier ones open" {
 }
 
 test "going back puts away a hint about a guessed wheel, and Undo doesn't bring the hint back" {
-  tab = open_run(3)
+  tab = open_page(run: 3)
   tab.click("Try a guess")
   place(tab, 5, 0)
   tab.click("Hint")
@@ -66,7 +66,7 @@ test "going back puts away a hint about a guessed wheel, and Undo doesn't bring 
 }
 
 test "a hint stays up through a guess that leaves its rack alone" {
-  tab = open_run(3)
+  tab = open_page(run: 3)
   for button in ["Hint", "Try a guess", "Try a guess"] { tab.click(button) }
   place(tab, 5, 0)
   for button in ["Keep it", "Go back"] { tab.click(button) }
@@ -74,7 +74,7 @@ test "a hint stays up through a guess that leaves its rack alone" {
 }
 
 test "what a hint fills in is part of the guess" {
-  tab = open_run(12)
+  tab = open_page(run: 12)
   for button in ["Try a guess", "Hint", "Show me", "Fill it in"] { tab.click(button) }
   expect tentative_of(tab) == [25, 26, 27, 28, 29] and tab.count(css("#rack .cross")) == 5
   tab.click("Go back")
@@ -83,8 +83,7 @@ test "what a hint fills in is part of the guess" {
 
 test "finishing the load ends every guess, and so does emptying the rack, until that's undone" {
   set_time_limit(120s)
-  tab = open_run(3)
-  tab.set_reduced_motion(true)
+  tab = open_page(run: 3, is_still: true)
   note(tab, 4, [2])
   tab.click("Try a guess")
   load(tab, "1 6 . / 3 . 5 / 4 2 .")
@@ -104,7 +103,7 @@ test "finishing the load ends every guess, and so does emptying the rack, until 
 
 test "an extra run with a note is begun, and its notes and guesses reach another tab" {
   set_time_limit(120s)
-  first = open_tab("/")
+  first = open_page()
   first.click(css("#timetable"))
   first.click("New 4 × 4")
   expect becomes_true(10s, () => first.is_visible("7 wheels · 28 kg"))
@@ -116,7 +115,7 @@ test "an extra run with a note is begun, and its notes and guesses reach another
   first.click("Keep my run")
   first.click("Close")
 
-  second = open_tab("/")
+  second = open_page()
   expect notes_of(second) == "0: 1"
   first.click("Try a guess")
   place(first, 2, 5)

@@ -1,10 +1,10 @@
-import test_tabs { BrowserTab, css, open_tab, wait }
-import ./player { choose_run, load, rack_of }
+import test_tabs { BrowserTab, css, wait }
+import ./player { choose_run, load, open_page, rack_of }
 
 with test_tabs
 
 fn finish_first_run() -> BrowserTab {
-  tab = open_tab("/")
+  tab = open_page()
   tab.set_frame_rate(4)
   load(tab, "2 1 x / . 3 . / . . 4")
   tab

@@ -1,7 +1,8 @@
-// Where things are on the screen, as Chromium lays them out.
+// Where things are on the screen, as Chromium lays them out. The phones get run 12, which has the
+// largest rack and the most wheels.
 import json
-import test_tabs { BoundingBox, BrowserTab, css, open_blank_tab, open_tab }
-import ./player { center_of, choose_run, figures, note, place, rack_of, space }
+import test_tabs { BoundingBox, BrowserTab, css }
+import ./player { center_of, figures, note, open_page, place, rack_of, space }
 import ./rules/attempt { Attempt }
 import ./rules/logbook { Logbook }
 import ./rules/timetable { runs }
@@ -13,8 +14,7 @@ pub fn bottom(box: BoundingBox) -> F64 { box.y + box.height }
 
 // Opens a run with its load finished, and with every line already at rest.
 pub fn open_finished(number: Int) -> BrowserTab {
-  tab = open_tab("/")
-  tab.set_reduced_motion(true)
+  tab = open_page(is_still: true)
   var book = Logbook {}
   book.record(Attempt(runs[number - 1], runs[number - 1].answer))
   tab.store(:local, "logbook", json.encode(book))
@@ -56,17 +56,6 @@ test "the triangles are in place on a rack of each smaller size" {
   expect_triangles_in_place(open_finished(number), marks)
 }
 
-// Run 12, which has the largest rack and the most wheels.
-fn open_on_phone(width: Int, height: Int, is_touch: Bool) -> BrowserTab {
-  tab = open_blank_tab()
-  if is_touch { tab.add_touch_screen() }
-  tab.set_reduced_motion(true)
-  tab.resize(width, height)
-  tab.visit("/")
-  choose_run(tab, 12)
-  tab
-}
-
 // The page is at its top, and there are this many matches, all in the window and clear of each
 // other.
 fn expect_in_view(tab: BrowserTab, selector: Str, count: Int, width: Int, height: Int) {
@@ -80,7 +69,7 @@ fn expect_in_view(tab: BrowserTab, selector: Str, count: Int, width: Int, height
 }
 
 test "a phone has the selected line's answer in view, with the rack, the dock and the tools" {
-  tab = open_on_phone(390, 800, each(false, true))
+  tab = open_page(run: 12, window: (390, 800), has_touch: each(false, true), is_still: true)
   place(tab, 6, 3)
   place(tab, 4, 4)
   tab.click(css("#tag-row-1"))
@@ -95,7 +84,7 @@ test "a phone has the selected line's answer in view, with the rack, the dock an
 }
 
 test "the readout gives each verdict, and each pull at its own end, and keeps its height" {
-  tab = open_on_phone(each(320, 390), 800, true)
+  tab = open_page(run: 12, window: (each(320, 390), 800), has_touch: true, is_still: true)
   height = tab.bounding_box(css(".readout")).height
   tab.click(css("#tag-column-4"))
 
@@ -116,14 +105,14 @@ test "the readout gives each verdict, and each pull at its own end, and keeps it
 }
 
 test "a wide window has the seesaw beside the rack, and no readout" {
-  tab = open_tab("/")
+  tab = open_page()
   expect tab.is_visible(css(".seesaw")) and not tab.is_visible(css(".readout"))
 }
 
 test "a phone on its side has every space, tag and place in view, and large enough for a finger" {
   set_time_limit(120s)
   is_touch = each(false, true)
-  tab = open_on_phone(844, 390, is_touch)
+  tab = open_page(run: 12, window: (844, 390), has_touch: is_touch, is_still: true)
   place(tab, 6, 3)
   place(tab, 4, 4)
   expect_in_view(tab, ".space, .tag, .place", 36 + 12 + 10, 844, 390)
@@ -147,12 +136,12 @@ test "a phone on its side has every space, tag and place in view, and large enou
 
 test "other phones on their sides have the rack and the dock in view too" {
   (width, height) = each((568, 320), (667, 375), (1000, 450))
-  tab = open_on_phone(width, height, true)
+  tab = open_page(run: 12, window: (width, height), has_touch: true, is_still: true)
   expect_in_view(tab, ".space, .tag, .place, #timetable", 36 + 12 + 10 + 1, width, height)
 }
 
 test "on a phone that's on its side, the rack stays put when a hint is scrolled to" {
-  tab = open_on_phone(844, 390, true)
+  tab = open_page(run: 12, window: (844, 390), has_touch: true, is_still: true)
   rack = tab.bounding_box(css("#rack"))
   for button in ["Hint", "Show me"] { tab.click(button) }
   expect tab.bounding_box(css(".page")).y < 0.0 and tab.bounding_box(css("#rack")) == rack
@@ -162,7 +151,7 @@ test "on a phone that's on its side, the rack stays put when a hint is scrolled 
 test "a phone has the pencil and the guess buttons in view, and ten notes clear of the triangles" {
   set_time_limit(120s)
   (width, height) = each((390, 800), (844, 390))
-  tab = open_on_phone(width, height, true)
+  tab = open_page(run: 12, window: (width, height), has_touch: true, is_still: true)
 
   // Between them, these have a triangle above, one below, and one at each height on the left.
   spots = [9, 10, 14]
@@ -191,7 +180,7 @@ test "a phone has the pencil and the guess buttons in view, and ten notes clear 
 test "a phone scrolls down to where the line balances now, and has the rest in view as before" {
   set_time_limit(120s)
   (width, height) = each((390, 800), (844, 390))
-  tab = open_on_phone(width, height, each(false, true))
+  tab = open_page(run: 12, window: (width, height), has_touch: each(false, true), is_still: true)
   place(tab, 6, 3)
   expect_in_view(tab, "#rack, .tag, .dock, .readout, .trials button", 19, width, height)
 

@@ -1,18 +1,18 @@
 // What the page says of each row and column.
-import test_tabs { css, open_tab }
-import ./player { choose_run, figures, load, place, space, turn_of, verdicts_of }
+import test_tabs { css }
+import ./player { choose_run, figures, load, open_page, place, space, turn_of, verdicts_of }
 
 with test_tabs
 
 test "the tags give the marks, and the plate gives the load" {
-  tab = open_tab("/")
+  tab = open_page()
   expect figures(tab, ".row-tags .tag") == ["1 1/3", "2", "3"]
   expect figures(tab, ".column-tags .tag") == ["1", "1 3/4", "3"]
   expect tab.is_visible("4 wheels · 10 kg")
 }
 
 test "a line turns impossible when the wheel that it needs goes elsewhere" {
-  tab = open_tab("/")
+  tab = open_page()
   expect verdicts_of(tab) == "ppp ppp"
   place(tab, 1, 1)
   expect verdicts_of(tab) == "ppp ppp"
@@ -26,7 +26,7 @@ test "a line turns impossible when the wheel that it needs goes elsewhere" {
 }
 
 test "the selected line tips toward its heavy end, and levels at its mark" {
-  tab = open_tab("/")
+  tab = open_page()
   place(tab, 1, 1)
   expect turn_of(tab, ".tipped") > 1.0
   place(tab, 2, 0)
@@ -36,7 +36,7 @@ test "the selected line tips toward its heavy end, and levels at its mark" {
 }
 
 test "the selection follows the moves, and keeps to columns once one is picked" {
-  tab = open_tab("/")
+  tab = open_page()
   load(tab, ". . . / . . 4")
   expect tab.attribute(css(`.tag[aria-pressed="true"]`), "id") == "tag-row-2"
   tab.click(css("#tag-column-2"))
@@ -45,7 +45,7 @@ test "the selection follows the moves, and keeps to columns once one is picked" 
 }
 
 test "the seesaw shows a row's distances, pulls and tilt" {
-  tab = open_tab("/")
+  tab = open_page()
   load(tab, "4 1 2")
   expect figures(tab, ".seesaw h2") == ["Row 1 must balance at 1 1/3"]
   expect figures(tab, ".distances li") == ["1/3", "2/3", "5/3"]
@@ -56,7 +56,7 @@ test "the seesaw shows a row's distances, pulls and tilt" {
 }
 
 test "a column lies on the seesaw with its top at the left" {
-  tab = open_tab("/")
+  tab = open_page()
   load(tab, ". 3 . / . 4 .")
   tab.click(css("#tag-column-2"))
   expect figures(tab, ".seesaw h2") == ["Column 2 must balance at 1 3/4"]
@@ -74,7 +74,7 @@ test "a column lies on the seesaw with its top at the left" {
 }
 
 test "the positions, the ends and the pivots are labeled and drawn where they belong" {
-  tab = open_tab("/")
+  tab = open_page()
   place(tab, 3, 4)
   expect tab.texts(css(".positions span")) == ["1", "2", "3", "1", "2", "3"]
   expect tab.texts(css(".pulls small")).map(text => text.lower_ascii())
@@ -92,7 +92,7 @@ test "the positions, the ends and the pivots are labeled and drawn where they be
 }
 
 test "the marks, the verdicts and the working all follow to the largest run" {
-  tab = open_tab("/")
+  tab = open_page()
   load(tab, "2 1")
   choose_run(tab, 12)
   expect figures(tab, ".row-tags .tag") == ["4 2/5", "3 5/13", "3 6/17", "2 9/11", "1", "6"]

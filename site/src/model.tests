@@ -1,7 +1,7 @@
 // Plays the page beside a plain model of it, which shares none of the page's rules.
 import random
-import test_tabs { BrowserTab, css, open_tab }
-import ./player { center_of, choose_run, guesses_of, rack_of, space, verdicts_of }
+import test_tabs { BrowserTab, css }
+import ./player { center_of, choose_run, guesses_of, open_page, rack_of, space, verdicts_of }
 import ./rules/brute_force { level_fillings }
 import ./rules/fraction { Fraction }
 import ./rules/notation
@@ -311,7 +311,7 @@ fn expect_same_remarks(tab: BrowserTab, model: Model) {
 
 test "the rack, its history, the dock and the tags agree with a plain model" {
   set_time_limit(120s)
-  tab = open_tab("/")
+  tab = open_page()
   var model = Model {}
 
   // A step takes a while in Chromium, so this plays a few long games and not hundreds of short
@@ -327,7 +327,7 @@ test "the rack, its history, the dock and the tags agree with a plain model" {
 
 test "notes and guesses agree with the model too, and change no verdict" {
   set_time_limit(4m)
-  tab = open_tab("/")
+  tab = open_page()
   var model = Model {}, rng = random.new(each(0..4))
   for _ in 0..50 {
     for step in draw_trial_steps(edit rng, model.run) { take_step(tab, edit model, step) }
@@ -342,7 +342,7 @@ test "notes and guesses agree with the model too, and change no verdict" {
 
 test "a picked wheel stays in hand for just as long as the model's does" {
   set_time_limit(4m)
-  tab = open_tab("/")
+  tab = open_page()
   var model = Model {}, rng = random.new(each(0..2))
   for turn in 0..48 {
     // The pencil is on for two turns in three.
@@ -398,7 +398,7 @@ fn expect_keys_from(tab: BrowserTab, edit model: Model, spot: Spot, edit rng: ra
 test "after any drag, every key works from the last space that the wheel was in" {
   set_time_limit(4m)
   is_finger = each(false, true)
-  tab = open_tab("/")
+  tab = open_page()
   var model = Model {}, rng = random.new(if is_finger { 1 } else { 0 })
   for turn in 0..24 {
     if turn % 6 == 5 { take_step(tab, edit model, :pencil) }

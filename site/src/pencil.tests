@@ -1,6 +1,6 @@
 // Pencil notes.
 import test_tabs { BrowserTab, css, wait }
-import ./player { choose_run, load, note, notes_of, open_run, place, rack_of, space, verdicts_of }
+import ./player { choose_run, load, note, notes_of, open_page, place, rack_of, space, verdicts_of }
 
 with test_tabs
 
@@ -15,7 +15,7 @@ fn is_pencil_on(tab: BrowserTab) -> Bool {
 
 test "the pencil notes a weight by press, drag or key, and each change is one step" {
   set_time_limit(120s)
-  tab = open_run(3)
+  tab = open_page(run: 3)
   for target in ["Pencil", "5 kg wheel"] { tab.click(target) }
   for spot in [0, 5] { tab.click(space(spot)) }
   tab.drag("4 kg wheel", space(0))
@@ -36,7 +36,7 @@ test "the pencil notes a weight by press, drag or key, and each change is one st
 }
 
 test "notes change no verdict or hint, and are hidden or struck through by what's in the rack" {
-  tab = open_run(3)
+  tab = open_page(run: 3)
   note(tab, 0, [5])
   note(tab, 5, [3, 5])
   expect verdicts_of(tab) == "ppp ppp"
@@ -67,7 +67,7 @@ test "notes change no verdict or hint, and are hidden or struck through by what'
 }
 
 test "with the pencil on, a wheel in the rack is noted elsewhere, put down or taken back" {
-  tab = open_run(3)
+  tab = open_page(run: 3)
   load(tab, "1 2 3")
   tab.click("Pencil")
   tab.drag(space(0), space(4))
@@ -83,7 +83,7 @@ test "with the pencil on, a wheel in the rack is noted elsewhere, put down or ta
 }
 
 test "switching the pencil isn't a step, and it's off after a reload or a change of run" {
-  tab = open_run(3)
+  tab = open_page(run: 3)
   expect not is_pencil_on(tab)
   tab.press("p")
   choose_run(tab, 3)
@@ -103,7 +103,7 @@ test "switching the pencil isn't a step, and it's off after a reload or a change
 }
 
 test "a note begins a run, and its space is open to be crossed, until the rack is emptied" {
-  tab = open_run(3)
+  tab = open_page(run: 3)
   note(tab, 0, [5])
   tab.click(css("#timetable"))
   expect tab.texts(css("#run-3 small")) == ["3 × 3 · begun"]
@@ -114,8 +114,7 @@ test "a note begins a run, and its space is open to be crossed, until the rack i
 }
 
 test "changing a note on a finished load doesn't send the tram off again" {
-  tab = open_run(1)
-  tab.set_reduced_motion(true)
+  tab = open_page(run: 1, is_still: true)
   load(tab, "2 1 . / . 3 . / . . 4")
   wait(2s)
   tab.click("See the rack")
@@ -127,7 +126,7 @@ test "changing a note on a finished load doesn't send the tram off again" {
 
 test "rubbing out with the pencil on leaves the wheel picked" {
   set_time_limit(120s)
-  tab = open_run(3)
+  tab = open_page(run: 3)
   for target in ["Pencil", "5 kg wheel", space(0)] { tab.click(target) }
   for key in each("backspace", "delete", "backspace backspace").words() { tab.press(key) }
   tab.click(space(1))

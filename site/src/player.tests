@@ -1,5 +1,28 @@
 // What the page tests do, and how they read the page back.
-import test_tabs { BrowserTab, css, open_tab }
+import test_tabs { BrowserTab, css, open_blank_tab }
+
+// Every test opens its tabs with this. They share one browser's storage, so a tab that's given no
+// `run` opens on the one that was saved last, or else on run 1. A still page has reduced motion, so
+// its lines are at rest at once, and the tram arrives without gliding.
+pub fn open_page(
+  run: Int? = none,
+  window: (Int, Int)? = none,
+  has_touch: Bool = false,
+  is_still: Bool = false,
+) -> BrowserTab {
+  tab = open_blank_tab()
+  if window is some((width, height)) { tab.resize(width, height) }
+  if has_touch { tab.add_touch_screen() }
+  if is_still { tab.set_reduced_motion(true) }
+  tab.visit("/")
+  if run is some(number) { choose_run(tab, number) }
+  tab
+}
+
+pub fn choose_run(tab: BrowserTab, number: Int) {
+  tab.click(css("#timetable"))
+  tab.click(css("#run-{number}"))
+}
 
 pub fn space(spot: Int) -> Text { css("#space-{spot}") }
 
@@ -69,12 +92,6 @@ pub fn guesses_of(tab: BrowserTab) -> Int {
   open
 }
 
-pub fn open_run(number: Int) -> BrowserTab {
-  tab = open_tab("/")
-  choose_run(tab, number)
-  tab
-}
-
 // The first letter of each tag's verdict, except for "!" if it's blocked: the rows, a space, and
 // then the columns.
 pub fn verdicts_of(tab: BrowserTab) -> Text {
@@ -106,8 +123,3 @@ pub fn figures(tab: BrowserTab, selector: Str) -> List<Text> {
 
 // The seesaw's sentence on where the selected line balances now.
 pub fn center_of(tab: BrowserTab) -> Text { tab.texts(css(".seesaw .balances-now")).join(" ") }
-
-pub fn choose_run(tab: BrowserTab, number: Int) {
-  tab.click(css("#timetable"))
-  tab.click(css("#run-{number}"))
-}

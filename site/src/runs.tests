@@ -1,14 +1,14 @@
 // Choosing runs, and what's kept between visits.
 import json
-import test_tabs { becomes_true, css, open_tab, wait }
-import ./player { choose_run, figures, load, place, rack_of, space }
+import test_tabs { becomes_true, css, wait }
+import ./player { choose_run, figures, load, open_page, place, rack_of, space }
 import ./rules/logbook { Logbook }
 import ./rules/timetable { Run, runs }
 
 with test_tabs
 
 test "each run keeps its own rack, through a reload" {
-  tab = open_tab("/")
+  tab = open_page()
   load(tab, "2 x")
   choose_run(tab, 4)
   place(tab, 6, 3)
@@ -20,8 +20,7 @@ test "each run keeps its own rack, through a reload" {
 }
 
 test "the hand, the selection and the history don't follow to a smaller rack" {
-  tab = open_tab("/")
-  choose_run(tab, 12)
+  tab = open_page(run: 12)
   tab.press_in(space(35), "0")
   expect tab.texts(css("#rack .cheese")) == ["10"]
   tab.click("2 kg wheel")
@@ -33,7 +32,7 @@ test "the hand, the selection and the history don't follow to a smaller rack" {
 }
 
 test "an emptied rack can be brought back after choosing the run that's already open" {
-  tab = open_tab("/")
+  tab = open_page()
   load(tab, "2 1")
   tab.click("Empty the rack")
   choose_run(tab, 1)
@@ -43,7 +42,7 @@ test "an emptied rack can be brought back after choosing the run that's already 
 }
 
 test "the timetable shows what's begun and delivered, even after the rack is emptied" {
-  tab = open_tab("/")
+  tab = open_page()
   load(tab, "2 1 . / . 3 . / . . 4")
   tab.click("Empty the rack")
   choose_run(tab, 2)
@@ -55,8 +54,8 @@ test "the timetable shows what's begun and delivered, even after the rack is emp
 }
 
 test "two tabs share a rack, and neither undoes or erases the other's work" {
-  first = open_tab("/")
-  second = open_tab("/")
+  first = open_page()
+  second = open_page()
   place(first, 2, 0)
   wait(1s)
   place(second, 1, 1)
@@ -72,7 +71,7 @@ test "two tabs share a rack, and neither undoes or erases the other's work" {
 }
 
 test "the game goes on when nothing can be saved" {
-  tab = open_tab("/")
+  tab = open_page()
   tab.set_storage_full(true)
   load(tab, "2 1")
   expect rack_of(tab) == "2 1 . / . . . / . . ."
@@ -82,8 +81,7 @@ test "the game goes on when nothing can be saved" {
 
 test "an extra run is made, kept, and followed by the offer of another" {
   set_time_limit(120s)
-  tab = open_tab("/")
-  tab.set_reduced_motion(true)
+  tab = open_page(is_still: true)
   tab.click(css("#timetable"))
   tab.click("New 4 × 4")
   expect becomes_true(10s, () => tab.is_visible("7 wheels · 28 kg"))
@@ -111,7 +109,7 @@ test "an extra run is made, kept, and followed by the offer of another" {
 }
 
 test "choosing a run stops the search for an extra one" {
-  tab = open_tab("/")
+  tab = open_page()
   tab.click(css("#timetable"))
   tab.click("New 6 × 6")
   tab.click(css("#run-2"))
@@ -120,7 +118,7 @@ test "choosing a run stops the search for an extra one" {
 }
 
 test "a saved extra run that has several solutions isn't opened" {
-  tab = open_tab("/")
+  tab = open_page()
   tab.store(:local, "logbook", `{"current":"1 . . . 2 . . . 3","extra":"1 . . . 2 . . . 3"}`)
   tab.reload()
   tab.click(css("#timetable"))
@@ -132,11 +130,11 @@ test "a saved extra run that has several solutions isn't opened" {
 
 test "a move in a tab that's still on an older extra run doesn't erase the newer one" {
   set_time_limit(120s)
-  older = open_tab("/")
+  older = open_page()
   older.click(css("#timetable"))
   older.click("New 4 × 4")
   expect becomes_true(10s, () => older.is_visible("7 wheels · 28 kg"))
-  newer = open_tab("/")
+  newer = open_page()
   newer.click(css("#timetable"))
   newer.click("New 5 × 5")
   expect becomes_true(10s, () => newer.is_visible("9 wheels · 45 kg"))
@@ -155,12 +153,12 @@ test "a move in a tab that's still on an older extra run doesn't erase the newer
 
 test "a tab keeps its rack and its Undo when another tab replaces its extra run" {
   set_time_limit(120s)
-  first = open_tab("/")
+  first = open_page()
   first.click(css("#timetable"))
   first.click("New 4 × 4")
   expect becomes_true(10s, () => first.is_visible("7 wheels · 28 kg"))
   load(first, "1 x")
-  second = open_tab("/")
+  second = open_page()
   second.click(css("#timetable"))
   for button in ["New 5 × 5", "Replace it"] { second.click(button) }
   expect becomes_true(10s, () => second.is_visible("9 wheels · 45 kg"))
@@ -173,8 +171,7 @@ test "a tab keeps its rack and its Undo when another tab replaces its extra run"
 
 test "the last arrival's offer of an extra run asks before it erases one that's under way" {
   set_time_limit(120s)
-  tab = open_tab("/")
-  tab.set_reduced_motion(true)
+  tab = open_page(is_still: true)
   var book = Logbook { extra: ". 1 2 . 3 . 4 . .", delivered: runs[1..].map(Run.id) }
   book.racks[book.extra] = "x 1 2 . . . . . ."
   tab.store(:local, "logbook", json.encode(book))
@@ -198,7 +195,7 @@ test "the last arrival's offer of an extra run asks before it erases one that's 
 }
 
 test "the timetable asks too, and Escape keeps both the extra run and the timetable" {
-  tab = open_tab("/")
+  tab = open_page()
   var book = Logbook { extra: ". 1 2 . 3 . 4 . ." }
   book.racks[book.extra] = "x . . . . . . . ."
   tab.store(:local, "logbook", json.encode(book))
@@ -213,7 +210,7 @@ test "the timetable asks too, and Escape keeps both the extra run and the timeta
 
 test "the button that keeps an extra run doesn't share its name with the one that keeps a guess" {
   set_time_limit(120s)
-  tab = open_tab("/")
+  tab = open_page()
   tab.click(css("#timetable"))
   tab.click("New 4 × 4")
   expect becomes_true(10s, () => tab.is_visible("7 wheels · 28 kg"))
