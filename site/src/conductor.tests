@@ -1,6 +1,5 @@
-import json
 import test_tabs { BrowserTab, css, wait }
-import ./player { choose_run, figures, load, open_page, place, rack_of, space }
+import ./player { choose_run, figures, load, logbook_with_extra, open_page, place, rack_of, space }
 import ./rules/logbook { Logbook }
 
 with test_tabs
@@ -125,12 +124,8 @@ test "a nudge gives the weights that its count of ways rests on" {
 }
 
 test "a way isn't said to spoil a line that it finishes and balances" {
-  tab = open_page()
-  id = "6 . . . 5 . 4 . . 7 2 . . 1 . 3"
-  var book = Logbook { current: id, extra: id }
-  book.racks[id] = ". x x x . . . x . . . x x . . ."
-  tab.store(:local, "logbook", json.encode(book))
-  tab.reload()
+  book = logbook_with_extra("6 . . . 5 . 4 . . 7 2 . . 1 . 3", ". x x x . . . x . . . x x . . .")
+  tab = open_page(saved: Logbook { ..book, current: book.extra })
   for button in ["Hint", "Show me"] { tab.click(button) }
   expect tab.is_visible("Look at column 1")
 

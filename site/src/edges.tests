@@ -1,8 +1,8 @@
 // The numbers and tags along the rack's edges, in small windows.
 import random
 import test_tabs { BoundingBox, BrowserTab, css }
-import ./layout { bottom, open_finished, right }
-import ./player { figures, open_page, place, space }
+import ./layout { bottom, right }
+import ./player { figures, logbook_with_finished, open_page, place, space }
 
 with test_tabs
 
@@ -96,7 +96,7 @@ test "in any window from 195 px wide, each number and tag is at its own line, an
   (run, side) = each((3, 3), (7, 4), (10, 5), (12, 6))
 
   // Every line of a finished load has a seal. Trading two wheels tilts some tags too.
-  tab = open_finished(run)
+  tab = open_page(saved: logbook_with_finished(run), is_still: true)
   tab.press_in(space(side), "5")
   expect tab.count(css(".tag.is-impossible")) > 0
 

@@ -1,8 +1,6 @@
 // Replacing the extra run while other tabs work on it.
-import json
 import test_tabs { BrowserTab, becomes_true, css, wait }
-import ./player { load, open_page, place, rack_of }
-import ./rules/logbook { Logbook }
+import ./player { load, logbook_with_extra, open_page, place, rack_of, store_logbook }
 
 with test_tabs
 
@@ -62,13 +60,6 @@ const one_run = ". 1 2 . 3 . 4 . ."
 const another_run = "2 . 1 . 3 . 5 4 ."
 const crossed = "x . . . . . . . ."
 
-// Saves an extra run and its rack, as another tab would.
-fn keep(tab: BrowserTab, extra: Str, rack: Str, is_heard: Bool = true) {
-  var book = Logbook { extra }
-  book.racks[extra] = rack
-  tab.store(:local, "logbook", json.encode(book), is_heard: is_heard)
-}
-
 test "a yes covers more work on that run, but not another run that's under way" {
   set_time_limit(120s)
   (extra, rack, is_asked_again) = each(
@@ -78,15 +69,15 @@ test "a yes covers more work on that run, but not another run that's under way" 
     (another_run, another_run, false),
   )
   tab = open_page()
-  keep(tab, one_run, crossed)
+  store_logbook(tab, logbook_with_extra(one_run, crossed))
   press_new(tab, 6)
 
   // The other tab acts while the question is up, or else during the search.
   is_early = each(true, false)
-  if is_early { keep(tab, extra, rack) }
+  if is_early { store_logbook(tab, logbook_with_extra(extra, rack)) }
   tab.click("Replace it")
   expect tab.count(css(".space")) == 9
-  if not is_early { keep(tab, extra, rack) }
+  if not is_early { store_logbook(tab, logbook_with_extra(extra, rack)) }
   if is_asked_again {
     expect becomes_true(10s, () => tab.is_visible(question))
     wait(1s)
@@ -99,7 +90,7 @@ test "a yes covers more work on that run, but not another run that's under way" 
 test "a move that this tab hasn't heard of is asked about too" {
   set_time_limit(120s)
   tab = open_page()
-  keep(tab, one_run, crossed, is_heard: false)
+  store_logbook(tab, logbook_with_extra(one_run, crossed), is_heard: false)
   press_new(tab, 4)
   expect becomes_true(10s, () => tab.is_visible(question))
   for button in ["Keep my run", "Back to my extra run"] { tab.click(button) }
@@ -110,7 +101,7 @@ test "with storage full, the question goes by the rack that the player sees" {
   set_time_limit(120s)
   is_begun = each(true, false)
   tab = open_page()
-  keep(tab, one_run, if is_begun { "" } else { crossed })
+  store_logbook(tab, logbook_with_extra(one_run, if is_begun { "" } else { crossed }))
   for target in [css("#timetable"), "Back to my extra run"] { tab.click(target) }
   tab.set_storage_full(true)
   load(tab, "x")

@@ -1,9 +1,6 @@
 // Trying a guess, and going back on it or keeping it.
 import test_tabs { BrowserTab, becomes_true, css, wait }
-import ./player {
-  choose_run, guesses_of, load, note, notes_of, open_page, place, rack_of, space, tentative_of,
-  verdicts_of,
-}
+import ./player { choose_run, guesses_of, load, note, notes_of, open_page, place, rack_of, space, tentative_of, verdicts_of }
 import ./rules/timetable { runs }
 
 with test_tabs

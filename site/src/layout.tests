@@ -1,26 +1,15 @@
 // Where things are on the screen, as Chromium lays them out. The phones get run 12, which has the
 // largest rack and the most wheels.
-import json
 import test_tabs { BoundingBox, BrowserTab, css }
-import ./player { center_of, figures, note, open_page, place, rack_of, space }
-import ./rules/attempt { Attempt }
-import ./rules/logbook { Logbook }
+import ./player {
+  center_of, figures, logbook_with_finished, note, open_page, place, rack_of, space,
+}
 import ./rules/timetable { runs }
 
 with test_tabs
 
 pub fn right(box: BoundingBox) -> F64 { box.x + box.width }
 pub fn bottom(box: BoundingBox) -> F64 { box.y + box.height }
-
-// Opens a run with its load finished, and with every line already at rest.
-pub fn open_finished(number: Int) -> BrowserTab {
-  tab = open_page(is_still: true)
-  var book = Logbook {}
-  book.record(Attempt(runs[number - 1], runs[number - 1].answer))
-  tab.store(:local, "logbook", json.encode(book))
-  tab.reload()
-  tab
-}
 
 fn expect_triangles_in_place(tab: BrowserTab, marks: [F64]) {
   triangles = tab.bounding_boxes(css("#rack .mark.axis-column"))
@@ -38,7 +27,7 @@ fn expect_triangles_in_place(tab: BrowserTab, marks: [F64]) {
 
 test "a column's triangle is within it, at its mark and off the numbers, whichever line tips" {
   set_time_limit(120s)
-  tab = open_finished(12)
+  tab = open_page(saved: logbook_with_finished(12), is_still: true)
 
   // A finished load is level. Trading the 6 for the 10 tips their rows and their columns.
   if each(false, true) { tab.press_in(space(3), "0") }
@@ -53,7 +42,8 @@ test "a column's triangle is within it, at its mark and off the numbers, whichev
 test "the triangles are in place on a rack of each smaller size" {
   number = each(3, 7, 10)
   marks = runs[number - 1].plan.column_marks.map(mark => mark.approximate())
-  expect_triangles_in_place(open_finished(number), marks)
+  tab = open_page(saved: logbook_with_finished(number), is_still: true)
+  expect_triangles_in_place(tab, marks)
 }
 
 // The page is at its top, and there are this many matches, all in the window and clear of each

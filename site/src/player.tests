@@ -1,11 +1,16 @@
 // What the page tests do, and how they read the page back.
+import json
 import test_tabs { BrowserTab, css, open_blank_tab }
+import ./rules/attempt { Attempt }
+import ./rules/logbook { Logbook }
+import ./rules/timetable { runs }
 
 // Every test opens its tabs with this. They share one browser's storage, so a tab that's given no
 // `run` opens on the one that was saved last, or else on run 1. A still page has reduced motion, so
 // its lines are at rest at once, and the tram arrives without gliding.
 pub fn open_page(
   run: Int? = none,
+  saved: Logbook? = none,
   window: (Int, Int)? = none,
   has_touch: Bool = false,
   is_still: Bool = false,
@@ -14,9 +19,27 @@ pub fn open_page(
   if window is some((width, height)) { tab.resize(width, height) }
   if has_touch { tab.add_touch_screen() }
   if is_still { tab.set_reduced_motion(true) }
+  if saved is some(book) { store_logbook(tab, book) }
   tab.visit("/")
   if run is some(number) { choose_run(tab, number) }
   tab
+}
+
+// Saves it as another tab would. A tab that's frozen doesn't hear of that.
+pub fn store_logbook(tab: BrowserTab, book: Logbook, is_heard: Bool = true) {
+  tab.store(:local, "logbook", json.encode(book), is_heard: is_heard)
+}
+
+pub fn logbook_with_finished(run: Int) -> Logbook {
+  var book = Logbook {}
+  book.record(Attempt(runs[run - 1], runs[run - 1].answer))
+  book
+}
+
+pub fn logbook_with_extra(id: Str, rack: Str) -> Logbook {
+  var book = Logbook { extra: id }
+  book.racks[id] = rack
+  book
 }
 
 pub fn choose_run(tab: BrowserTab, number: Int) {

@@ -1,7 +1,8 @@
 // Choosing runs, and what's kept between visits.
-import json
 import test_tabs { becomes_true, css, wait }
-import ./player { choose_run, figures, load, open_page, place, rack_of, space }
+import ./player {
+  choose_run, figures, load, logbook_with_extra, open_page, place, rack_of, space, store_logbook,
+}
 import ./rules/logbook { Logbook }
 import ./rules/timetable { Run, runs }
 
@@ -172,9 +173,8 @@ test "a tab keeps its rack and its Undo when another tab replaces its extra run"
 test "the last arrival's offer of an extra run asks before it erases one that's under way" {
   set_time_limit(120s)
   tab = open_page(is_still: true)
-  var book = Logbook { extra: ". 1 2 . 3 . 4 . .", delivered: runs[1..].map(Run.id) }
-  book.racks[book.extra] = "x 1 2 . . . . . ."
-  tab.store(:local, "logbook", json.encode(book))
+  book = logbook_with_extra(". 1 2 . 3 . 4 . .", "x 1 2 . . . . . .")
+  store_logbook(tab, Logbook { ..book, delivered: runs[1..].map(Run.id) })
   load(tab, "2 1 . / . 3 . / . . 4")
   wait(2s)
   tab.click("New 4 × 4")
@@ -196,9 +196,7 @@ test "the last arrival's offer of an extra run asks before it erases one that's 
 
 test "the timetable asks too, and Escape keeps both the extra run and the timetable" {
   tab = open_page()
-  var book = Logbook { extra: ". 1 2 . 3 . 4 . ." }
-  book.racks[book.extra] = "x . . . . . . . ."
-  tab.store(:local, "logbook", json.encode(book))
+  store_logbook(tab, logbook_with_extra(". 1 2 . 3 . 4 . .", "x . . . . . . . ."))
   tab.click(css("#timetable"))
   tab.click("New 5 × 5")
   expect tab.is_visible("Replace your extra run?")
