@@ -1,6 +1,9 @@
 // Trying a guess, and going back on it or keeping it.
-import test_tabs { BrowserTab, becomes_true, css, wait }
-import ./player { choose_run, guesses_of, load, note, notes_of, open_page, place, rack_of, space, tentative_of, verdicts_of }
+import test_tabs { BrowserTab, css, wait }
+import ./player {
+  choose_run, guesses_of, has_opened, load, note, notes_of, open_page, place, press_new, rack_of,
+  space, tentative_of, verdicts_of,
+}
 import ./rules/timetable { runs }
 
 with test_tabs
@@ -101,13 +104,11 @@ test "finishing the load ends every guess, and so does emptying the rack, until 
 test "an extra run with a note is begun, and its notes and guesses reach another tab" {
   set_time_limit(120s)
   first = open_page()
-  first.click(css("#timetable"))
-  first.click("New 4 × 4")
-  expect becomes_true(10s, () => first.is_visible("7 wheels · 28 kg"))
+  press_new(first, 4)
+  expect has_opened(first, 4)
   note(first, 0, [1])
   expect first.is_enabled("Empty the rack")
-  first.click(css("#timetable"))
-  first.click("New 5 × 5")
+  press_new(first, 5)
   expect first.is_visible("Replace your extra run?")
   first.click("Keep my run")
   first.click("Close")

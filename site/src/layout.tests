@@ -1,9 +1,7 @@
 // Where things are on the screen, as Chromium lays them out. The phones get run 12, which has the
 // largest rack and the most wheels.
 import test_tabs { BoundingBox, BrowserTab, css }
-import ./player {
-  center_of, figures, logbook_with_finished, note, open_page, place, rack_of, space,
-}
+import ./player { center_of, figures, logbook_with_finished, note, open_page, place, rack_of, space }
 import ./rules/timetable { runs }
 
 with test_tabs

@@ -1,6 +1,6 @@
 // What the page tests do, and how they read the page back.
 import json
-import test_tabs { BrowserTab, css, open_blank_tab }
+import test_tabs { BrowserTab, becomes_true, css, open_blank_tab }
 import ./rules/attempt { Attempt }
 import ./rules/logbook { Logbook }
 import ./rules/timetable { runs }
@@ -45,6 +45,27 @@ pub fn logbook_with_extra(id: Str, rack: Str) -> Logbook {
 pub fn choose_run(tab: BrowserTab, number: Int) {
   tab.click(css("#timetable"))
   tab.click(css("#run-{number}"))
+}
+
+// Asks the timetable for a new extra run, which may bring up the question.
+pub fn press_new(tab: BrowserTab, side: Int) {
+  tab.click(css("#timetable"))
+  tab.click("New {side} × {side}")
+}
+
+// Waits for the search to open an extra run of this size, with no dialog left over it.
+pub fn has_opened(tab: BrowserTab, side: Int) -> Bool {
+  becomes_true(10s, () => {
+    tab.count(css(".space")) == side * side
+      and tab.is_visible(extra_plate(side))
+      and tab.count(css("dialog")) == 0
+  })
+}
+
+table extra_plate(side: Int) -> Str {
+  4    => "7 wheels · 28 kg"
+  5    => "9 wheels · 45 kg"
+  else => "10 wheels · 55 kg"
 }
 
 pub fn space(spot: Int) -> Text { css("#space-{spot}") }

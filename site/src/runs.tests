@@ -1,10 +1,6 @@
-// Choosing runs, and what's kept between visits.
-import test_tabs { becomes_true, css, wait }
-import ./player {
-  choose_run, figures, load, logbook_with_extra, open_page, place, rack_of, space, store_logbook,
-}
-import ./rules/logbook { Logbook }
-import ./rules/timetable { Run, runs }
+// Choosing the timetable's runs, and what's kept between visits.
+import test_tabs { css, wait }
+import ./player { choose_run, figures, load, open_page, place, rack_of, space }
 
 with test_tabs
 
@@ -78,147 +74,4 @@ test "the game goes on when nothing can be saved" {
   expect rack_of(tab) == "2 1 . / . . . / . . ."
   choose_run(tab, 2)
   expect tab.is_visible("5 wheels · 15 kg")
-}
-
-test "an extra run is made, kept, and followed by the offer of another" {
-  set_time_limit(120s)
-  tab = open_page(is_still: true)
-  tab.click(css("#timetable"))
-  tab.click("New 4 × 4")
-  expect becomes_true(10s, () => tab.is_visible("7 wheels · 28 kg"))
-  place(tab, 7, 0)
-  marks = figures(tab, ".tag")
-  tab.reload()
-  expect figures(tab, ".tag") == marks
-  choose_run(tab, 1)
-  tab.click(css("#timetable"))
-  tab.click("Back to my extra run")
-  expect figures(tab, ".tag") == marks and rack_of(tab).starts_with("7 . . . /")
-
-  tab.click("Empty the rack")
-  while tab.is_enabled("Hint") {
-    for button in ["Hint", "Show me", "Fill it in"] { tab.click(button) }
-  }
-
-  wait(2s)
-  expect tab.texts(css(".arrival p")) == ["28 kg of cheese came down without a wobble."]
-  tab.click(css("#timetable"))
-  expect tab.is_visible("0 of 12 runs delivered")
-  tab.click("Close")
-  tab.click("New 5 × 5")
-  expect becomes_true(10s, () => tab.is_visible("9 wheels · 45 kg"))
-}
-
-test "choosing a run stops the search for an extra one" {
-  tab = open_page()
-  tab.click(css("#timetable"))
-  tab.click("New 6 × 6")
-  tab.click(css("#run-2"))
-  wait(5s)
-  expect tab.is_visible("5 wheels · 15 kg")
-}
-
-test "a saved extra run that has several solutions isn't opened" {
-  tab = open_page()
-  tab.store(:local, "logbook", `{"current":"1 . . . 2 . . . 3","extra":"1 . . . 2 . . . 3"}`)
-  tab.reload()
-  tab.click(css("#timetable"))
-  tab.click("Back to my extra run")
-  expect tab.is_visible("Your saved extra run is damaged, so start a new one.")
-  tab.click("Close")
-  expect tab.is_visible("4 wheels · 10 kg")
-}
-
-test "a move in a tab that's still on an older extra run doesn't erase the newer one" {
-  set_time_limit(120s)
-  older = open_page()
-  older.click(css("#timetable"))
-  older.click("New 4 × 4")
-  expect becomes_true(10s, () => older.is_visible("7 wheels · 28 kg"))
-  newer = open_page()
-  newer.click(css("#timetable"))
-  newer.click("New 5 × 5")
-  expect becomes_true(10s, () => newer.is_visible("9 wheels · 45 kg"))
-  load(newer, "1 2 3")
-  choose_run(newer, 1)
-  wait(1s)
-
-  load(older, "x")
-  wait(1s)
-  older.reload()
-  expect rack_of(older).starts_with("x . . . /")
-  newer.click(css("#timetable"))
-  newer.click("Back to my extra run")
-  expect rack_of(newer).starts_with("1 2 3 . . /")
-}
-
-test "a tab keeps its rack and its Undo when another tab replaces its extra run" {
-  set_time_limit(120s)
-  first = open_page()
-  first.click(css("#timetable"))
-  first.click("New 4 × 4")
-  expect becomes_true(10s, () => first.is_visible("7 wheels · 28 kg"))
-  load(first, "1 x")
-  second = open_page()
-  second.click(css("#timetable"))
-  for button in ["New 5 × 5", "Replace it"] { second.click(button) }
-  expect becomes_true(10s, () => second.is_visible("9 wheels · 45 kg"))
-  wait(1s)
-
-  expect rack_of(first) == "1 x . . / . . . . / . . . . / . . . ."
-  first.click("Undo")
-  expect rack_of(first) == "1 . . . / . . . . / . . . . / . . . ."
-}
-
-test "the last arrival's offer of an extra run asks before it erases one that's under way" {
-  set_time_limit(120s)
-  tab = open_page(is_still: true)
-  book = logbook_with_extra(". 1 2 . 3 . 4 . .", "x 1 2 . . . . . .")
-  store_logbook(tab, Logbook { ..book, delivered: runs[1..].map(Run.id) })
-  load(tab, "2 1 . / . 3 . / . . 4")
-  wait(2s)
-  tab.click("New 4 × 4")
-  wait(2s)
-  expect tab.is_visible("Replace your extra run?")
-
-  if each(true, false) {
-    tab.click("Replace it")
-    expect becomes_true(10s, () => tab.is_visible("7 wheels · 28 kg"))
-  } else {
-    // A player who has said no can still change their mind, and is asked again.
-    for button in ["Keep my run", "New 4 × 4", "Keep my run"] { tab.click(button) }
-    wait(2s)
-    tab.click(css("#timetable"))
-    tab.click("Back to my extra run")
-    expect rack_of(tab) == "x 1 2 / . . . / . . ."
-  }
-}
-
-test "the timetable asks too, and Escape keeps both the extra run and the timetable" {
-  tab = open_page()
-  store_logbook(tab, logbook_with_extra(". 1 2 . 3 . 4 . .", "x . . . . . . . ."))
-  tab.click(css("#timetable"))
-  tab.click("New 5 × 5")
-  expect tab.is_visible("Replace your extra run?")
-  tab.press("escape")
-  wait(2s)
-  tab.click("Back to my extra run")
-  expect rack_of(tab) == "x . . / . . . / . . ."
-}
-
-test "the button that keeps an extra run doesn't share its name with the one that keeps a guess" {
-  set_time_limit(120s)
-  tab = open_page()
-  tab.click(css("#timetable"))
-  tab.click("New 4 × 4")
-  expect becomes_true(10s, () => tab.is_visible("7 wheels · 28 kg"))
-  load(tab, "x")
-  tab.click(css("#timetable"))
-  tab.click("New 5 × 5")
-  expect tab.texts(css("dialog:not(.notice) button")) == ["Keep my run", "Replace it"]
-  tab.click("Keep my run")
-  wait(2s)
-  tab.click("Close")
-  expect rack_of(tab) == "x . . . / . . . . / . . . . / . . . ."
-  expect tab.count(css("button", text: "Keep it")) == 1 and tab.is_visible("Keep it")
 }
