@@ -1,5 +1,8 @@
-import test_tabs { BrowserTab, css, wait }
-import ./player { choose_run, figures, load, logbook_with_extra, open_page, place, rack_of, space }
+import test_tabs { css, wait }
+import ./player {
+  choose_run, figures, has_only_third_tip, load, logbook_with_extra, open_page, place, rack_of,
+  space,
+}
 import ./rules/logbook { Logbook }
 
 with test_tabs
@@ -137,14 +140,6 @@ test "a way isn't said to spoil a line that it finishes and balances" {
   )
 }
 
-const third_tip =
-  "Look at the denominators. A line whose mark is in sevenths weighs 7 kg, or a multiple of that."
-
-// The card has run 3's tip, and nothing else.
-fn has_the_tip(tab: BrowserTab) -> Bool {
-  tab.texts(css(".advice")) == ["The conductor says {third_tip}"]
-}
-
 test "a hint doesn't come back on a second try, and the next one begins with its nudge" {
   set_time_limit(120s)
   tab = open_page(run: 3, is_still: true)
@@ -153,7 +148,7 @@ test "a hint doesn't come back on a second try, and the next one begins with its
   load(tab, "1 6 x / 3 x 5 / 4 2 x")
   wait(2s)
   for button in ["See the rack", "Empty the rack"] { tab.click(button) }
-  expect has_the_tip(tab)
+  expect has_only_third_tip(tab)
   tab.click("Hint")
   expect tab.is_visible("Look at column 3") and tab.is_visible("Show me")
   expect tab.count(css(".strip")) == 0
@@ -165,9 +160,9 @@ test "a mistake that's made again isn't pointed out unasked" {
   tab.click("Hint")
   expect tab.is_visible("The 5 kg wheel in row 1, column 1 doesn't belong there.")
   tab.click("Take back the 5 kg wheel")
-  expect has_the_tip(tab)
+  expect has_only_third_tip(tab)
   if each(true, false) { place(tab, 5, 0) } else { tab.click("Undo") }
-  expect rack_of(tab) == "5 . . / . . . / . . ." and has_the_tip(tab)
+  expect rack_of(tab) == "5 . . / . . . / . . ." and has_only_third_tip(tab)
 }
 
 test "a hint outlasts a wheel that's tried and taken back, but not a visit to another run" {
@@ -178,7 +173,7 @@ test "a hint outlasts a wheel that's tried and taken back, but not a visit to an
   tab.click("Take back the 3 kg wheel")
   expect tab.is_visible("Look at column 3")
   for run in [4, 3] { choose_run(tab, run) }
-  expect has_the_tip(tab)
+  expect has_only_third_tip(tab)
 }
 
 test "another tab's move doesn't bring a hint back" {
@@ -188,10 +183,10 @@ test "another tab's move doesn't bring a hint back" {
   other = open_page()
   other.click("Take back the 5 kg wheel")
   wait(1s)
-  expect has_the_tip(tab)
+  expect has_only_third_tip(tab)
   place(other, 5, 0)
   wait(1s)
-  expect rack_of(tab) == "5 . . / . . . / . . ." and has_the_tip(tab)
+  expect rack_of(tab) == "5 . . / . . . / . . ." and has_only_third_tip(tab)
 }
 
 test "putting a hint away reveals nothing and changes nothing" {
@@ -199,7 +194,7 @@ test "putting a hint away reveals nothing and changes nothing" {
   tab.click("Hint")
   if each(false, true) { tab.click("Show me") }
   tab.click("I'll take it from here")
-  expect has_the_tip(tab) and tab.count(css(".strip")) == 0
+  expect has_only_third_tip(tab) and tab.count(css(".strip")) == 0
   expect rack_of(tab) == ". . . / . . . / . . ." and tab.is_disabled("Undo")
   tab.click("Hint")
   expect tab.is_visible("Show me") and tab.count(css(".strip")) == 0

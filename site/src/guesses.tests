@@ -1,17 +1,14 @@
 // Trying a guess, and going back on it or keeping it.
 import test_tabs { BrowserTab, css, wait }
 import ./player {
-  choose_run, guesses_of, has_opened, load, note, notes_of, open_page, place, press_new, rack_of,
-  space, tentative_of, verdicts_of,
+  choose_run, guesses_of, has_only_third_tip, has_opened, load, note, notes_of, open_page, place,
+  press_new, rack_of, space, tentative_of, verdicts_of,
 }
-import ./rules/timetable { runs }
 
 with test_tabs
 
 // The rack, its notes and how many guesses are open.
 fn state_of(tab: BrowserTab) -> Text { "{rack_of(tab)} | {notes_of(tab)} | {guesses_of(tab)}" }
-
-fn has_the_tip(tab: BrowserTab) -> Bool { tab.texts(css(".advice p")) == [runs[2].tip] }
 
 test "going back restores the rack and its notes, through a reload and a change of run" {
   set_time_limit(120s)
@@ -60,9 +57,9 @@ test "going back puts away a hint about a guessed wheel, and Undo doesn't bring 
   tab.click("Hint")
   expect tab.is_visible("The 5 kg wheel in row 1, column 1 doesn't belong there.")
   tab.click("Go back")
-  expect has_the_tip(tab)
+  expect has_only_third_tip(tab)
   tab.click("Undo")
-  expect state_of(tab) == "5 . . / . . . / . . . |  | 1" and has_the_tip(tab)
+  expect state_of(tab) == "5 . . / . . . / . . . |  | 1" and has_only_third_tip(tab)
 }
 
 test "a hint stays up through a guess that leaves its rack alone" {

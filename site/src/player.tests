@@ -167,3 +167,11 @@ pub fn figures(tab: BrowserTab, selector: Str) -> List<Text> {
 
 // The seesaw's sentence on where the selected line balances now.
 pub fn center_of(tab: BrowserTab) -> Text { tab.texts(css(".seesaw .balances-now")).join(" ") }
+
+// The conductor's card has run 3's tip, and nothing else.
+pub fn has_only_third_tip(tab: BrowserTab) -> Bool {
+  tip =
+    "Look at the denominators. A line whose mark is in sevenths weighs 7 kg, or a multiple of that."
+  tab.texts(css(".advice p")) == [tip]
+    and tab.texts(css(".advice")) == ["The conductor says {tip}"]
+}
