@@ -1,4 +1,5 @@
 import test_tabs { css }
+import ./boxes { is_in_window }
 import ./player { figures, load, open_page, place, rack_of, space }
 
 with test_tabs
@@ -138,7 +139,7 @@ test "the largest rack and its dock fit a phone and a laptop" {
   tab = open_page(run: 12, window: (width, height))
   for part in [".cabin", ".dock"] {
     box = tab.bounding_box(css(part))
-    expect box.x >= 0.0 and box.x + box.width <= F64(width) and box.y + box.height <= F64(height)
+    expect is_in_window(box, width, height)
     expect not box.overlaps(tab.bounding_box(css(".seesaw")))
   }
 }

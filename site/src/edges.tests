@@ -1,25 +1,10 @@
 // The numbers and tags along the rack's edges, in small windows.
 import random
 import test_tabs { BoundingBox, BrowserTab, css }
-import ./layout { bottom, right }
+import ./boxes { bottom, is_level, is_plumb, is_within, right }
 import ./player { figures, logbook_with_finished, open_page, place, space }
 
 with test_tabs
-
-fn is_level(one: BoundingBox, other: BoundingBox) -> Bool {
-  (one.y + bottom(one) - other.y - bottom(other)).abs() / 2.0 < 1.0
-}
-
-fn is_plumb(one: BoundingBox, other: BoundingBox) -> Bool {
-  (one.x + right(one) - other.x - right(other)).abs() / 2.0 < 1.0
-}
-
-fn is_within(inner: BoundingBox, outer: BoundingBox) -> Bool {
-  outer.x <= inner.x
-    and right(inner) <= right(outer)
-    and outer.y <= inner.y
-    and bottom(inner) <= bottom(outer)
-}
 
 // What a player reads to the left and the right of a space.
 fn beside(tab: BrowserTab, spot: Int) -> List<Text> {

@@ -1,13 +1,13 @@
 // Where things are on the screen, as Chromium lays them out. The phones get run 12, which has the
 // largest rack and the most wheels.
-import test_tabs { BoundingBox, BrowserTab, css }
-import ./player { center_of, figures, logbook_with_finished, note, open_page, place, rack_of, space }
+import test_tabs { BrowserTab, css }
+import ./boxes { bottom, is_in_window, is_within, right }
+import ./player {
+  center_of, figures, logbook_with_finished, note, open_page, place, rack_of, space,
+}
 import ./rules/timetable { runs }
 
 with test_tabs
-
-pub fn right(box: BoundingBox) -> F64 { box.x + box.width }
-pub fn bottom(box: BoundingBox) -> F64 { box.y + box.height }
 
 fn expect_triangles_in_place(tab: BrowserTab, marks: [F64]) {
   triangles = tab.bounding_boxes(css("#rack .mark.axis-column"))
@@ -51,7 +51,7 @@ fn expect_in_view(tab: BrowserTab, selector: Str, count: Int, width: Int, height
   boxes = tab.bounding_boxes(css(selector))
   expect boxes.size == count
   for index, box in boxes {
-    expect box.x >= 0.0 and box.y >= 0.0 and right(box) <= F64(width) and bottom(box) <= F64(height)
+    expect is_in_window(box, width, height)
     expect not boxes[..index].any(other => other.overlaps(box))
   }
 }
@@ -153,8 +153,7 @@ test "a phone has the pencil and the guess buttons in view, and ten notes clear 
   for spot in spots {
     frame = tab.bounding_box(space(spot))
     for box in tab.bounding_boxes(css("#space-{spot} .note")) {
-      expect frame.x <= box.x and right(box) <= right(frame)
-      expect frame.y <= box.y and bottom(box) <= bottom(frame)
+      expect is_within(box, frame)
       expect box.height >= 11.0 and not triangles.any(triangle => triangle.overlaps(box))
     }
   }
@@ -175,7 +174,7 @@ test "a phone scrolls down to where the line balances now, and has the rest in v
   tab.scroll_by(css(".tools"), 0.0, bottom(tab.bounding_box(css(".balances-now"))) - 300.0)
   box = tab.bounding_box(css(".balances-now"))
   expect center_of(tab) == "Balances now at 4.00, which is 0.40 left of its mark."
-  expect box.x >= 0.0 and box.y >= 0.0 and right(box) <= F64(width) and bottom(box) <= F64(height)
+  expect is_in_window(box, width, height)
   expect not box.overlaps(tab.bounding_box(css(".tram")))
   for part in ["html", ".balances-now"] { expect not tab.overflows_horizontally(css(part)) }
 }
