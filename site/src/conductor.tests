@@ -1,5 +1,8 @@
 import test_tabs { css, wait }
-import ./player { choose_run, figures, has_only_third_tip, load, logbook_with_extra, open_page, place, rack_of, space }
+import ./player {
+  choose_run, figures, has_only_third_tip, load, logbook_with_extra, open_page, place, rack_of,
+  space,
+}
 import ./rules/logbook { Logbook }
 
 with test_tabs

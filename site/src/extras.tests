@@ -1,6 +1,9 @@
 // Making, keeping and replacing the extra run, in one tab and in several.
 import test_tabs { becomes_true, css, wait }
-import ./player { choose_run, figures, has_opened, load, logbook_with_extra, open_page, place, press_new, rack_of, store_logbook }
+import ./player {
+  choose_run, figures, has_opened, load, logbook_with_extra, open_page, place, press_new, rack_of,
+  store_logbook,
+}
 import ./rules/logbook { Logbook }
 import ./rules/timetable { Run, runs }
 

@@ -1,6 +1,9 @@
 // Trying a guess, and going back on it or keeping it.
 import test_tabs { BrowserTab, css, wait }
-import ./player { choose_run, guesses_of, has_only_third_tip, has_opened, load, note, notes_of, open_page, place, press_new, rack_of, space, tentative_of, verdicts_of }
+import ./player {
+  choose_run, guesses_of, has_only_third_tip, has_opened, load, note, notes_of, open_page, place,
+  press_new, rack_of, space, tentative_of, verdicts_of,
+}
 
 with test_tabs
 

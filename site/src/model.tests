@@ -1,7 +1,9 @@
 // Plays the page beside a plain model of it, which shares none of the page's rules.
 import random
 import test_tabs { BrowserTab, css }
-import ./player { center_of, choose_run, guesses_of, open_page, rack_of, space, verdicts_of }
+import ./player {
+  center_of, choose_run, guesses_of, open_page, picked_of, rack_of, space, verdicts_of,
+}
 import ./rules/brute_force { level_fillings }
 import ./rules/fraction { Fraction }
 import ./rules/notation
@@ -294,8 +296,7 @@ fn expect_same_rack(tab: BrowserTab, model: Model) {
   expect tab.is_disabled("Undo") == model.past.is_empty()
   expect tab.is_disabled("Redo") == model.future.is_empty()
   expect tab.texts(css(".place:not(.is-loaded)")) == model.dock().map(weight => "{weight}")
-  picked = tab.texts(css(`.place[aria-pressed="true"]`)).join(" ")
-  expect picked == if model.held is some(weight) { "{weight}" } else { "" }
+  expect picked_of(tab) == if model.held is some(weight) { "{weight}" } else { "" }
   expect verdicts_of(tab).replace(" ", "")
     == List.filled_by(6, line => model.verdict(line)).join("")
   pressed = tab.attribute(css(`.tag[aria-pressed="true"]`), "id") else ""

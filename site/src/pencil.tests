@@ -1,17 +1,13 @@
 // Pencil notes.
-import test_tabs { BrowserTab, css, wait }
-import ./player { choose_run, load, note, notes_of, open_page, place, rack_of, space, verdicts_of }
+import test_tabs { css, wait }
+import ./player {
+  choose_run, is_pencil_on, load, note, notes_of, open_page, picked_of, place, rack_of, space,
+  verdicts_of,
+}
 
 with test_tabs
 
 const bare = ". . . / . . . / . . ."
-
-fn is_pencil_on(tab: BrowserTab) -> Bool {
-  is_on = tab.attribute("Pencil", "aria-pressed") == "true"
-  expect tab.has_text(css(".prompt"), "The pencil is on.") == is_on
-  expect (tab.count(css("#rack.has-pencil")) == 1) == is_on
-  is_on
-}
 
 test "the pencil notes a weight by press, drag or key, and each change is one step" {
   set_time_limit(120s)
@@ -22,7 +18,7 @@ test "the pencil notes a weight by press, drag or key, and each change is one st
   for key in ["2", "1", "2", "9"] { tab.press_in(space(0), key) }
   expect notes_of(tab) == "0: 1 4 5 / 5: 5" and rack_of(tab) == bare
   expect tab.count(css(".place:not(.is-loaded)")) == 6
-  expect tab.attribute("5 kg wheel", "aria-pressed") == "true"
+  expect picked_of(tab) == "5"
   tab.click("Undo")
   expect notes_of(tab) == "0: 1 2 4 5 / 5: 5"
 
@@ -131,5 +127,5 @@ test "rubbing out with the pencil on leaves the wheel picked" {
   for key in each("backspace", "delete", "backspace backspace").words() { tab.press(key) }
   tab.click(space(1))
   expect notes_of(tab) == "1: 5" and rack_of(tab) == bare
-  expect tab.attribute("5 kg wheel", "aria-pressed") == "true"
+  expect picked_of(tab) == "5"
 }

@@ -104,6 +104,19 @@ pub fn note(tab: BrowserTab, spot: Int, weights: [Int]) {
   tab.click("Pencil")
 }
 
+// The weight of the wheel that's picked, or "" if there's none.
+pub fn picked_of(tab: BrowserTab) -> Text {
+  tab.texts(css(`.place[aria-pressed="true"]`)).join(" ")
+}
+
+// The button, the dock's prompt and the rack's outline have to agree.
+pub fn is_pencil_on(tab: BrowserTab) -> Bool {
+  is_on = tab.attribute("Pencil", "aria-pressed") == "true"
+  expect tab.has_text(css(".prompt"), "The pencil is on.") == is_on
+  expect (tab.count(css("#rack.has-pencil")) == 1) == is_on
+  is_on
+}
+
 // The notes that show, such as "0: 1 5 / 8: 6" for the first space and the ninth.
 pub fn notes_of(tab: BrowserTab) -> Text {
   List
@@ -172,6 +185,5 @@ pub fn center_of(tab: BrowserTab) -> Text { tab.texts(css(".seesaw .balances-now
 pub fn has_only_third_tip(tab: BrowserTab) -> Bool {
   tip =
     "Look at the denominators. A line whose mark is in sevenths weighs 7 kg, or a multiple of that."
-  tab.texts(css(".advice p")) == [tip]
-    and tab.texts(css(".advice")) == ["The conductor says {tip}"]
+  tab.texts(css(".advice p")) == [tip] and tab.texts(css(".advice")) == ["The conductor says {tip}"]
 }
