@@ -47,7 +47,7 @@ pub fn follow() {
 
   // A mistake that has been made since is pointed out instead.
   if not next.follow(given) { return ask() }
-  game.change_to(next)
+  game.play(:follow_hint(next))
   dismiss()
 }
 

@@ -46,105 +46,108 @@ pub live tentative_spots = @attempt.tentative_spots()
 pub live verdicts = Map.of(@plan.lines(), line => (line, @rack.verdict(line)))
 
 pub fn select(line: Line) { @selected = line }
-
 pub fn move_cursor(spot: Size) { @cursor = spot }
-pub fn let_go() { @held = none }
-
 pub fn switch_pencil() { @is_pencil_on = not @is_pencil_on }
 
-// Opening a space that's already open rubs out its notes.
-pub fn put(spot: Size, space: Space) {
-  var next = copy @attempt
-  if @is_pencil_on and space is :wheel(weight) {
-    next.toggle_note(Note { spot, weight })
-  } else if space == :open and @rack.spaces[spot] == :open {
-    next.rub_out(spot)
-    if not @is_pencil_on { let_go() }
-  } else {
-    next.put(spot, space)
-    let_go()
-  }
-
-  step_to(next)
-  @cursor = spot
-  @selected = @plan.line_through(spot, @selected.axis)
-}
-
-pub fn press_space(spot: Size) {
-  if @held is some(weight) {
-    // Pressing the picked wheel itself puts it down, even with the pencil on.
-    if spot_of(weight) == spot { let_go() }
-    return put(spot, :wheel(weight))
-  }
-
-  match @rack.spaces[spot] {
-    :open => put(spot, :crossed)
-    :crossed => put(spot, :open)
-    :wheel(weight) => @held = weight
-  }
-}
+// It's none while the wheel is on the dock.
+pub fn spot_of(weight: Weight) -> Size? { @rack.spaces.find(:wheel(weight)) }
 
 pub fn pick(weight: Weight) {
   @held = if @held == weight { none } else { weight }
 }
 
-// It's none while the wheel is on the dock.
-pub fn spot_of(weight: Weight) -> Size? { @rack.spaces.find(:wheel(weight)) }
+// The picked wheel is put down:
+// - by any step but pencil work, even one that changes nothing
+// - by Undo or Redo, if there's a step to retrace
+// - by a press on that wheel, or by Escape
+// - by a drag with the pencil off, in carrying.stet
+// - when a run is opened, or another tab changes this one.
+pub fn let_go() { @held = none }
+
+pub fn press_space(spot: Size) {
+  match (@held, @rack.spaces[spot]) {
+    (some(picked), :wheel(weight)) if weight == picked => {
+      let_go()
+      turn_to(spot)
+    }
+    (some(picked), _) => put(spot, :wheel(picked))
+    (none, :wheel(weight)) => pick(weight)
+    (none, :open) => put(spot, :crossed)
+    (none, :crossed) => put(spot, :open)
+  }
+}
 
 pub fn take_back(weight: Weight) {
   if spot_of(weight) is some(spot) { put(spot, :open) }
 }
 
-pub fn cross_out_rest() {
-  var next = copy @attempt
-  next.cross_out_rest(@selected)
-  change_to(next)
+// The pencil turns a wheel into a note, and opening a space that's already open rubs out its notes.
+pub fn put(spot: Size, space: Space) {
+  play(match space {
+    :wheel(weight) if @is_pencil_on => :toggle_note(Note { spot, weight })
+    :open if @rack.spaces[spot] == :open => :rub_out(spot)
+    else => :move(spot, space)
+  })
+
+  turn_to(spot)
 }
 
-pub fn try_guess() {
-  var next = copy @attempt
-  next.try_guess()
-  change_to(next)
+fn turn_to(spot: Size) {
+  @cursor = spot
+  @selected = @plan.line_through(spot, @selected.axis)
 }
 
-pub fn go_back() {
-  var next = copy @attempt
-  next.go_back()
-  change_to(next)
-}
+// What one press of Undo takes back.
+pub type Step =
+  | move(Size, Space)
+  | toggle_note(Note)
+  | rub_out(Size)
+  | cross_out_rest
+  | try_guess
+  | go_back
+  | keep_guess
+  | empty_rack
+  | follow_hint(outcome: Attempt)
 
-pub fn keep_guess() {
-  var next = copy @attempt
-  next.keep_guess()
-  change_to(next)
-}
+pub fn play(step: Step) {
+  is_pencil_work = @is_pencil_on and step is :toggle_note(_) | :rub_out(_)
+  if not is_pencil_work { let_go() }
 
-pub fn empty_rack() { change_to(Attempt(@run)) }
-
-pub fn step_back() {
-  before = copy @rack
-  if not @history.undo(edit @attempt) { return }
-  let_go()
-  after_change(before)
-}
-
-pub fn step_forward() {
-  before = copy @rack
-  if not @history.redo(edit @attempt) { return }
-  let_go()
-  after_change(before)
-}
-
-pub fn change_to(take next: Attempt) {
-  let_go()
-  step_to(next)
-}
-
-// Makes one step that can be undone.
-fn step_to(take next: Attempt) {
+  next = attempt_after(step)
   if next == @attempt { return }
   before = copy @rack
   @history.record(replace(edit @attempt, next))
+  after_change(before)
+}
+
+fn attempt_after(step: Step) -> Attempt {
+  var next = copy @attempt
+  match step {
+    :move(spot, space) => next.put(spot, space)
+    :toggle_note(note) => next.toggle_note(note)
+    :rub_out(spot) => next.rub_out(spot)
+    :cross_out_rest => next.cross_out_rest(@selected)
+    :try_guess => next.try_guess()
+    :go_back => next.go_back()
+    :keep_guess => next.keep_guess()
+    :empty_rack => next = Attempt(@run)
+    :follow_hint(outcome) => next = outcome
+  }
+
+  next
+}
+
+pub type Direction = undo | redo
+
+pub fn retrace(direction: Direction) {
+  before = copy @rack
+  has_step = match direction {
+    :undo => @history.undo(edit @attempt)
+    :redo => @history.redo(edit @attempt)
+  }
+
+  if not has_step { return }
+  let_go()
   after_change(before)
 }
 

@@ -27,8 +27,8 @@ pub fn press_on_page(event: KeyEvent) {
       carrying.call_off()
       game.let_go()
     }
-    :undo => game.step_back()
-    :redo => game.step_forward()
+    :undo => game.retrace(:undo)
+    :redo => game.retrace(:redo)
   }
 }
 

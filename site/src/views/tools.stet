@@ -10,7 +10,7 @@ pub view Tools() {
       aria-label="Undo"
       data-tip="Undo"
       disabled={not game.can_undo}
-      on.click={game.step_back()}
+      on.click={game.retrace(:undo)}
     >
       <Icon name={icons.undo_2}/>
     </button>
@@ -19,7 +19,7 @@ pub view Tools() {
       aria-label="Redo"
       data-tip="Redo"
       disabled={not game.can_redo}
-      on.click={game.step_forward()}
+      on.click={game.retrace(:redo)}
     >
       <Icon name={icons.redo_2}/>
     </button>
@@ -28,7 +28,7 @@ pub view Tools() {
       aria-label="Empty the rack"
       data-tip="Empty the rack"
       disabled={game.attempt.is_untouched()}
-      on.click={game.empty_rack()}
+      on.click={game.play(:empty_rack)}
     >
       <Icon name={icons.trash_2}/>
     </button>
@@ -36,7 +36,7 @@ pub view Tools() {
       class="ghost"
       data-tip="Cross out the open spaces of {game.selected.name()}"
       disabled={not game.rack.along(game.selected).has(:open)}
-      on.click={game.cross_out_rest()}
+      on.click={game.play(:cross_out_rest)}
     >
       <Icon name={icons.x}/>
       "Cross the rest"
@@ -57,11 +57,11 @@ view Trials() {
       <Icon name={icons.pencil}/>
       "Pencil"
     </button>
-    <button class="ghost" disabled={not game.attempt.can_guess()} on.click={game.try_guess()}>
+    <button class="ghost" disabled={not game.attempt.can_guess()} on.click={game.play(:try_guess)}>
       "Try a guess"
     </button>
-    <button class="ghost" disabled={open == 0} on.click={game.go_back()}>"Go back"</button>
-    <button class="ghost" disabled={open == 0} on.click={game.keep_guess()}>"Keep it"</button>
+    <button class="ghost" disabled={open == 0} on.click={game.play(:go_back)}>"Go back"</button>
+    <button class="ghost" disabled={open == 0} on.click={game.play(:keep_guess)}>"Keep it"</button>
     <p class="guesses" class.has-any={open > 0} role="status">
       if open == 0 { "No guess open" } else { "{open.with_noun("guess", "guesses")} open" }
     </p>
