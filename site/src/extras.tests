@@ -1,8 +1,8 @@
 // Making, keeping and replacing the extra run, in one tab and in several.
 import test_tabs { becomes_true, css, wait }
 import ./player {
-  choose_run, figures, has_opened, load, logbook_with_extra, open_page, place, press_new, rack_of,
-  store_logbook,
+  choose_run, figures, guesses_of, has_opened, load, logbook_with_extra, open_page, place,
+  press_new, rack_of, store_logbook,
 }
 import ./rules/logbook { Logbook }
 import ./rules/timetable { Run, runs }
@@ -188,6 +188,21 @@ test "one tab is asked nothing about an untouched run, and just once about a beg
   press_new(tab, 6)
   tab.click("Replace it")
   expect has_opened(tab, 6)
+}
+
+test "a guess on an empty rack begins an extra run, and keeping it leaves the run untouched" {
+  set_time_limit(120s)
+  tab = open_page()
+  press_new(tab, 4)
+  expect has_opened(tab, 4)
+  tab.click("Try a guess")
+  press_new(tab, 5)
+  expect tab.is_visible(question)
+  for button in ["Keep my run", "Close"] { tab.click(button) }
+  expect guesses_of(tab) == 1
+  tab.click("Keep it")
+  press_new(tab, 5)
+  expect has_opened(tab, 5)
 }
 
 test "a yes covers more work on that run, but not another run that's under way" {

@@ -121,3 +121,16 @@ test "a note or a guess begins an extra run, and goes when the run is replaced" 
   book.replace_extra(runs[0])
   expect book.attempt_at(extra).is_untouched()
 }
+
+test "a saved note or guess that doesn't fit the extra run still counts as work on it" {
+  id = ". 1 2 . 3 . 4 . ."
+  var book = Logbook { extra: id }
+  if each(true, false) {
+    book.notes[id] = "0:9"
+  } else {
+    book.guesses[id] = [SavedGuess { rack: id, notes: "" }]
+  }
+
+  expect book.is_extra_under_way()
+  expect book.attempt_at(book.extra_run() else panic("it's a fair puzzle")).is_untouched()
+}
