@@ -78,9 +78,13 @@ pub fn Attempt.new(
   Attempt { run, rack, notes: notes.filter(note => note.fits(run.plan)), guesses: open }
 }
 
-pub fn Attempt.is_untouched(self) -> Bool {
-  @rack.is_untouched() and @notes.is_empty() and @guesses.is_empty()
+// Whether the player has done any work on a run. It takes the parts, and not an Attempt, since the
+// logbook has to ask without reasoning the run out.
+pub fn is_begun(rack: Rack, notes: [Note], open_guesses: Size) -> Bool {
+  not rack.is_untouched() or not notes.is_empty() or open_guesses > 0
 }
+
+pub fn Attempt.is_untouched(self) -> Bool { not is_begun(@rack, @notes, @guesses.size) }
 
 pub fn Attempt.put(edit self, spot: Size, space: Space) {
   @rack.put(spot, space)

@@ -1,7 +1,7 @@
 // What's kept between visits. Runs are named by their ids, and racks and notes are in the
 // notation.
 import json { Json }
-import ./attempt { Attempt, Guess }
+import ./attempt { Attempt, Guess, is_begun }
 import ./balance { Space }
 import ./notation
 import ./notes { Note }
@@ -70,10 +70,7 @@ fn read_extra(id: Str) -> Run? {
 pub fn Logbook.is_extra_under_way(self) -> Bool {
   plan = Plan.for_load(notation.parse(@extra) else []) else return false
   rack = Rack.loaded(plan, @spaces_of(@extra))
-  is_begun = not rack.is_untouched()
-    or not @notes_of(@extra).is_empty()
-    or not @guesses_of(@extra).is_empty()
-  is_begun and not rack.is_solved()
+  is_begun(rack, @notes_of(@extra), @guesses_of(@extra).size) and not rack.is_solved()
 }
 
 pub fn Logbook.replace_extra(edit self, run: Run) {
