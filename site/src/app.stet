@@ -1,11 +1,11 @@
 import widgets/dialog
 import widgets/tooltips
+import ./extra_run
 import ./journey
 import ./keys
 import ./rules/logbook { Logbook }
 import ./views/advice { Advice }
 import ./views/dock { Dock }
-import ./views/extras
 import ./views/masthead { Masthead }
 import ./views/ride { Ride }
 import ./views/seesaw { Readout, Seesaw }
@@ -13,11 +13,12 @@ import ./views/tools { Tools }
 import ./views/tram { Tram }
 import ./views/valley { Valley }
 
-// An extra run that's under way at the moment when it's replaced is one that the player has given
-// up.
+// This is extra_run.stet's rule: a run that's under way at the moment when it's replaced is one
+// that the player has given up. A claim covers every handler and task, including those that are
+// added later, only if it's in the file that has `Page`.
 claim before Logbook.replace_extra(book, _) {
   not book.is_extra_under_way()
-    or any extras.ask_to_replace() returned given_up { given_up == book.extra }
+    or any extra_run.ask_to_replace() returned given_up { given_up?.run_id == book.extra }
 }
 
 view Page() {

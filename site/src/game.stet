@@ -11,7 +11,8 @@ import ./rules/plan { Line }
 import ./rules/rack { Rack }
 import ./rules/timetable { Run }
 
-live saved = storage.slot("logbook", Logbook {}, on.outside_change: catch_up())
+// Other files read `logbook`. Only extra_run.stet needs this, to look at it and change it at once.
+pub live saved = storage.slot("logbook", Logbook {}, on.outside_change: catch_up())
 pub live logbook = @saved.value
 
 pub var attempt = @logbook.attempt_at(@logbook.current_run())
@@ -166,19 +167,6 @@ pub fn open(next: Run) {
   @cursor = 0
   resume(@logbook.attempt_at(next))
   save()
-}
-
-// Returns false, and opens nothing, if that would lose any run under way but the one with the id
-// `given_up`. It looks as it saves, since this tab may not have heard of another's latest move.
-pub fn open_new_extra(next: Run, given_up: Text?) -> Bool {
-  is_replaced = @saved.change(book => {
-    if book.is_extra_under_way() and given_up != book.extra { return false }
-    book.replace_extra(next)
-    true
-  })
-
-  if is_replaced { open(next) }
-  is_replaced
 }
 
 fn resume(kept: Attempt) {
