@@ -97,6 +97,28 @@ test "a wide window has the seesaw beside the rack, and no readout" {
   expect tab.is_visible(css(".seesaw")) and not tab.is_visible(css(".readout"))
 }
 
+test "on each side of a change of layout, the rack has its size, and the right parts show" {
+  set_time_limit(120s)
+  tab = open_page(run: 12, is_still: true)
+  for (width, height, rack, has_readout, has_hanger) in [
+    (390, 800, 286.0, true, true),
+    (844, 390, 278.0, true, false),
+    (296, 600, 192.0, true, true),
+    (543, 495, 272.0, true, true),
+    (544, 495, 192.0, true, false),
+    (544, 496, 272.0, true, true),
+    (991, 800, 400.0, true, true),
+    (992, 800, 352.0, false, true),
+    (992, 495, 383.0, true, false),
+    (992, 496, 272.0, false, true),
+  ] {
+    tab.resize(width, height)
+    expect tab.bounding_box(css("#rack")).width == rack
+    expect tab.is_visible(css(".readout")) == has_readout
+    expect tab.is_visible(css(".hanger")) == has_hanger
+  }
+}
+
 test "a phone on its side has every space, tag and place in view, and large enough for a finger" {
   set_time_limit(120s)
   is_touch = each(false, true)
