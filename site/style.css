@@ -1,4 +1,5 @@
 @import "stet/look";
+@import "./layouts.css";
 
 @palette { color: #b8362b; gray: warm }
 
@@ -19,24 +20,6 @@
   --column-mark: #1f62a8;
   --level: #2c7a43;
   --tentative: #6b2fa3;
-
-  /* What the header, the tram and the dock leave of the window. */
-  --rack-room: min(clamp(17rem, 100dvh - 25rem, 36rem), 100vw - var(--beside-rack));
-  --beside-rack: 6.5rem;
-}
-
-@media (width >= 62rem) {
-  :root { --beside-rack: 40rem; }
-}
-
-/* The tram's sides are thinner here. */
-@media (width < 18.5rem) {
-  :root { --beside-rack: 5.2rem; }
-}
-
-/* On a phone that's on its side, the tram has the window's whole height. */
-@media (width >= 34rem) and (height < 31rem) {
-  :root { --rack-room: min(100dvh - 7rem, 100vw - 22rem); }
 }
 
 h2, h3 { font-family: var(--font-heading); font-weight: 700; }

@@ -1,3 +1,4 @@
+/* site/layouts.css has the layouts, and works out --rack-room and --station-width. */
 .page {
   display: grid;
   grid-template: auto 1fr / minmax(0, 1fr);
@@ -8,22 +9,25 @@
 
 main {
   display: grid;
-  grid-template-columns: minmax(0, max(var(--rack-room) + 12rem, 36rem)) 27rem;
+  grid-template-columns: minmax(0, var(--station-width)) 27rem;
   place-content: start center;
   align-items: start;
   gap: 1rem 2rem;
 
-  /* The tram is centered by its own height, so that a long hint doesn't move it. */
+  /* The tram is centered by its own height, so that a long hint doesn't move it. 24rem is about
+     what the header, the dock and the rest of the tram take. */
   padding: max(0.6rem, (100dvh - var(--rack-room) - 24rem) / 2) 1.5rem 1rem;
 }
 
 .station { display: grid; grid-template-columns: 100%; justify-items: center; gap: 1rem; user-select: none; }
 aside { display: grid; grid-template-columns: 100%; gap: 0.75rem; padding-top: 0.25rem; }
 
+/* Wide: the seesaw is in view with the rack. */
 @media (width >= 62rem) and (height >= 31rem) {
   aside :global(.readout) { display: none; }
 }
 
+/* All but wide: the dock and the cards are in one column. */
 @media (width < 62rem), (height < 31rem) {
   main { grid-template-columns: minmax(0, 36rem); gap: 0.4rem; padding: 0.3rem 0.5rem 1rem; }
   .station { gap: 0.4rem; }
@@ -36,7 +40,7 @@ aside { display: grid; grid-template-columns: 100%; gap: 0.75rem; padding-top: 0
   aside :global(.readout), aside :global(.tools), aside :global(.advice:has(button)) { order: -1; }
 }
 
-/* A tram that's too wide takes the margins first. Then it widens the page, which scrolls sideways. */
+/* Narrow: a tram that's too wide takes the margins first, and then widens the page. */
 @media (width < 18.5rem) {
   .page:has(.station) { min-width: min-content; grid-template-columns: 100%; }
   main { grid-template-columns: 100%; }
@@ -44,7 +48,7 @@ aside { display: grid; grid-template-columns: 100%; gap: 0.75rem; padding-top: 0
   aside { contain: inline-size; }
 }
 
-/* On a phone that's on its side, the tram stays put, and all the rest scrolls beside it. */
+/* Sideways: the tram stays put, and all the rest scrolls beside it. */
 @media (width >= 34rem) and (height < 31rem) {
   .page { padding-inline: 0.5rem; }
 

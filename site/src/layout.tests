@@ -97,6 +97,28 @@ test "a wide window has the seesaw beside the rack, and no readout" {
   expect tab.is_visible(css(".seesaw")) and not tab.is_visible(css(".readout"))
 }
 
+const layouts: Str = embed "../layouts.css"
+const app_sheet: [u8] = embed "app.css"
+const view_files = embed "views/"
+
+test "each media query on the window's size is one that layouts.css lists, under that name" {
+  listed = layouts.lines().map(line => line.words().list().join(" "))
+  var sheets: List<Text> = [layouts, app_sheet.utf8_lossy()]
+  for (name, bytes) in view_files {
+    if name.ends_with(".css") { sheets.push(bytes.utf8_lossy()) }
+  }
+
+  for sheet in sheets {
+    lines = sheet.lines()
+    for index, line in lines {
+      query = line.strip_prefix("@media ") else continue
+      if not query.contains("width") and not query.contains("height") { continue }
+      name = lines[index - 1].replace("/* ", "").cut(':').0
+      expect listed.has("{name}: {query.replace(" and (pointer: coarse)", "").replace(" \{", "")}")
+    }
+  }
+}
+
 test "on each side of a change of layout, the rack has its size, and the right parts show" {
   set_time_limit(120s)
   tab = open_page(run: 12, is_still: true)

@@ -1,4 +1,4 @@
-.dock { width: min(100%, max(var(--rack-room) + 12rem, 36rem)); }
+.dock { width: min(100%, var(--station-width)); }
 
 .wheels {
   display: flex;
@@ -47,6 +47,7 @@
   text-align: center;
 }
 
+/* Compact: the wheels are smaller. */
 @media (width < 34rem), (height < 31rem) {
   .wheels { flex-wrap: wrap; }
   .place { flex-basis: 3.2rem; }
@@ -62,7 +63,7 @@
   .prompt { font-size: 0.8rem; }
 }
 
-/* On a phone that's on its side, there's room for each place to be as tall as a finger. */
+/* Sideways: there's room for each place to be as tall as a finger. */
 @media (width >= 34rem) and (height < 31rem) {
   .dock { width: 100%; }
   .place { flex-basis: min(3.6rem, 20%); min-height: 2.75rem; }

@@ -16,17 +16,18 @@ h1 {
 
 button { flex: none; border-color: transparent; background: light-dark(#fffcf3, #26242b); }
 
+/* Under 62rem: the header has less room to spare. */
 @media (width < 62rem) {
   header { gap: 0.3rem; padding-inline: 0.75rem; }
 }
 
-/* A button that doesn't fit takes another row, and doesn't widen the page. */
+/* Narrow: a button that doesn't fit takes another row, and doesn't widen the page. */
 @media (width < 18.5rem) {
   header { flex-wrap: wrap; justify-content: end; }
   h1 { flex: 1 min-content; }
 }
 
-/* On a phone that's on its side, this is beside the tram. */
+/* Sideways: this is beside the tram. */
 @media (width >= 34rem) and (height < 31rem) {
   header { padding: 0.3rem 0 0 2px; }
   h1 { font-size: 0.85rem; }

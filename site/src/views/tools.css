@@ -19,7 +19,7 @@
 
 .has-any { border-color: currentColor; color: light-dark(var(--tentative), #cfaaf5); font-weight: 600; }
 
-/* A touch screen's buttons are larger, and would take another row. */
+/* Under 62rem: a touch screen's buttons are larger, and would take another row. */
 @media (width < 62rem) and (pointer: coarse) {
   .tools { gap: 0.1rem 0; }
   button:not(.icon) { padding-inline: 0.5rem; }

@@ -1,11 +1,5 @@
-.tram {
-  /* It's the least that has room for a mark, so no line is ever narrower than its tag. */
-  --least-space: 2rem;
-  --rack-size: max(var(--rack-room), var(--side) * var(--least-space));
-
-  display: grid;
-  justify-items: center;
-}
+/* site/layouts.css has the layouts, and works out --rack-size. */
+.tram { display: grid; justify-items: center; }
 
 .hanger { height: 4rem; overflow: visible; pointer-events: none; z-index: -1; }
 .cable { stroke: var(--iron); stroke-width: 4; }
@@ -102,6 +96,7 @@
   text-align: center;
 }
 
+/* Compact: the tram gives its height and width to the rack. */
 @media (width < 34rem), (height < 31rem) {
   .hanger { height: 1.8rem; }
   .roof { height: 0.6rem; }
@@ -114,7 +109,7 @@
   .row-tags .tag { padding-right: 0.3rem; }
 }
 
-/* The sides give up what they can, so that six columns fit a window of 260 px. */
+/* Narrow: the sides give up what they can, so that six columns fit a window of 260 px. */
 @media (width < 18.5rem) {
   .cabin { padding-inline: 0.2rem; }
   .hold { grid-template-columns: 0.8rem var(--rack-size) auto; padding-right: 0.6rem; }
@@ -122,7 +117,7 @@
   .row-tags .tag { width: 100%; padding-right: 0.55rem; }
 }
 
-/* On a phone that's on its side, the height goes to the spaces and the tags. */
+/* Sideways: the height goes to the spaces and the tags. */
 @media (width >= 34rem) and (height < 31rem) {
   .tram { padding-top: 0.2rem; }
   .hanger, .roof { display: none; }
