@@ -75,6 +75,21 @@ pub fn place(tab: BrowserTab, weight: Int, spot: Int) {
   tab.click(space(spot))
 }
 
+// Drags by mouse or finger, by way of the title, so that it's a drag even if it ends where it
+// began.
+pub fn carry(tab: BrowserTab, from: Str, to: Str, is_finger: Bool) {
+  if is_finger {
+    tab.finger_down(from, 20.0, 20.0)
+    for target in [css("h1")[..], to] { tab.finger_move(target, 20.0, 20.0) }
+    tab.finger_up()
+  } else {
+    tab.point_at(from, 20.0, 20.0)
+    tab.pointer_down()
+    for target in [css("h1")[..], to] { tab.point_at(target, 20.0, 20.0) }
+    tab.pointer_up()
+  }
+}
+
 // Loads an empty rack, from text such as "2 x . / . 3 .".
 pub fn load(tab: BrowserTab, text: Str) {
   for spot, word in text.words().list().filter(word => word != "/") {

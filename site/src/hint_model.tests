@@ -1,4 +1,4 @@
-// Plays at random around a hint, beside a plain model of when the conductor's card has one.
+// A plain model of when a hint is up, which is `Given.outlasts`, and random play beside it.
 import random
 import test_tabs { BrowserTab, css, wait }
 import ./player { choose_run, open_page, rack_of, space }
@@ -44,7 +44,7 @@ fn key_for(wanted: Space) -> Text {
   if wanted is :wheel(weight) { "{weight}" } else { "x" }
 }
 
-fn take_step(tab: BrowserTab, other: BrowserTab, number: Int, step: Step) {
+fn play_on_page(tab: BrowserTab, other: BrowserTab, number: Int, step: Step) {
   answer = runs[number - 1].answer
   match step {
     :right(spot) => tab.press_in(space(spot), key_for(answer[spot]))
@@ -107,7 +107,7 @@ test "the card has a hint from when it's asked for until it first goes, and at n
     var is_up = true, steps_since = 0
     while steps_since < 4 {
       step = draw_step(edit rng, given.spots())
-      take_step(tab, other, number, step)
+      play_on_page(tab, other, number, step)
       is_up = is_up and given.outlasts(step, notation.spaces(rack_of(tab)), run.answer)
       if is_up {
         expect tab.texts(css(".advice")) == given.words
