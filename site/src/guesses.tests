@@ -98,6 +98,24 @@ test "finishing the load ends every guess, and so does emptying the rack, until 
   }
 }
 
+test "a drag that finishes the load ends both guesses, and Undo and Redo retrace that" {
+  set_time_limit(120s)
+  tab = open_page(run: 3, is_still: true)
+  load(tab, "1 6 . / 3 . 5 / 4")
+  for _ in 0..2 { tab.click("Try a guess") }
+  place(tab, 2, 8)
+  tab.drag(space(8), space(7))
+  wait(2s)
+  expect tab.is_visible("Delivered!")
+  tab.click("See the rack")
+  expect guesses_of(tab) == 0
+  tab.click("Undo")
+  expect state_of(tab) == "1 6 . / 3 . 5 / 4 . 2 |  | 2" and tentative_of(tab) == [8]
+  tab.click("Redo")
+  wait(2s)
+  expect tab.is_visible("Delivered!")
+}
+
 test "an extra run with a note is begun, and its notes and guesses reach another tab" {
   set_time_limit(120s)
   first = open_page()

@@ -1,6 +1,8 @@
 // Choosing the timetable's runs, and what's kept between visits.
 import test_tabs { css, wait }
-import ./player { choose_run, figures, load, open_page, place, rack_of, space }
+import ./player {
+  choose_run, figures, guesses_of, load, notes_of, open_page, place, rack_of, space, tentative_of,
+}
 
 with test_tabs
 
@@ -48,6 +50,25 @@ test "the timetable shows what's begun and delivered, even after the rack is emp
   expect tab.is_visible("1 of 12 runs delivered")
   expect tab.texts(css(".ticket small"))[..3]
     == ["3 × 3 · delivered", "3 × 3 · begun", "3 × 3 · 6 wheels"]
+}
+
+test "a logbook that's already in a player's browser opens as it was" {
+  tab = open_page()
+  tab.store(
+    :local,
+    "logbook",
+    `{"current":"1 6 . 3 . 5 4 2 .","racks":{"1 6 . 3 . 5 4 2 .":"1 6 x . . . . . ."},`
+      + `"delivered":["2 1 . . 3 . . . 4"],"extra":"","notes":{"1 6 . 3 . 5 4 2 .":"3:3 3:4"},`
+      + `"guesses":{"1 6 . 3 . 5 4 2 .":[{"rack":"1 . . . . . . . .","notes":"1:6"}]}}`,
+  )
+  tab.reload()
+  expect tab.has_text(css("#timetable"), "Run 3") and rack_of(tab) == "1 6 x / . . . / . . ."
+  expect notes_of(tab) == "3: 3 4" and guesses_of(tab) == 1 and tentative_of(tab) == [1, 2]
+  tab.click("Go back")
+  expect rack_of(tab) == "1 . . / . . . / . . ." and notes_of(tab) == "1: 6"
+  tab.click(css("#timetable"))
+  expect tab.texts(css(".ticket small"))[..3]
+    == ["3 × 3 · delivered", "3 × 3 · 5 wheels", "3 × 3 · begun"]
 }
 
 test "two tabs share a rack, and neither undoes or erases the other's work" {
