@@ -86,14 +86,18 @@ pub fn is_begun(rack: Rack, notes: [Note], open_guesses: Size) -> Bool {
 
 pub fn Attempt.is_untouched(self) -> Bool { not is_begun(@rack, @notes, @guesses.size) }
 
-pub fn Attempt.put(edit self, spot: Size, space: Space) {
-  @rack.put(spot, space)
+// Every move and hint comes through here, since finishing the load ends every guess.
+inline fn Attempt.change_rack(edit self, change: fn(edit Rack)) {
+  change(edit @rack)
   if @rack.is_solved() { @guesses.clear() }
 }
 
+pub fn Attempt.put(edit self, spot: Size, space: Space) {
+  @change_rack(rack => rack.put(spot, space))
+}
+
 pub fn Attempt.cross_out_rest(edit self, line: Line) {
-  @rack.cross_out_rest(line)
-  if @rack.is_solved() { @guesses.clear() }
+  @change_rack(rack => rack.cross_out_rest(line))
 }
 
 // Writes the note, or rubs it out if it's there. Only an open space takes one, of a listed weight.
@@ -213,8 +217,7 @@ pub fn Attempt.follow(edit self, hint: Hint) -> Bool {
 
   if hint is :deduction(_) and hints.first_mistake(@rack, @run.answer) is not none { return false }
   prove if hint is :deduction(_) { @rack.leads_to(@run.answer) }
-  hint.apply(edit @rack)
-  if @rack.is_solved() { @guesses.clear() }
+  @change_rack(rack => hint.apply(edit rack))
   true
 }
 
