@@ -11,8 +11,10 @@ pub var wheel: Weight? = none
 // The spot under the pointer.
 pub var target: Size? = none
 
-// Whether the latest press on the rack has carried a wheel out of its space.
-pub var has_left = false
+// The browser takes a finger's short drag for a tap as well, which would press the space that the
+// wheel came from. So once a press on the rack has carried a wheel out of its space, its tap is a
+// stray one.
+var is_tap_stray = false
 
 live drag = dragging.drag<Weight>(
   on.lift: lift(value),
@@ -23,7 +25,11 @@ live drag = dragging.drag<Weight>(
 
 pub live pointer: Point = @drag.pointer
 
-pub fn begin_press() { @has_left = false }
+pub fn allow_next_tap() { @is_tap_stray = false }
+
+pub fn stop_stray_tap(event: BasicEvent) {
+  if @is_tap_stray { event.prevent_default() }
+}
 
 // A wheel counts as a handle, so a finger doesn't have to rest on it first.
 pub fn grip(weight: Weight, event: PointerEvent) {
@@ -40,7 +46,7 @@ fn aim() {
   spot = spot_at(@pointer)
   if spot == @target { return }
   @target = spot
-  @has_left = true
+  @is_tap_stray = true
 
   // An unsteady press is a click and nothing more. Once the wheel has left its place, the rack
   // takes the pointer, so that bringing it back isn't one.

@@ -10,14 +10,14 @@ var advice: Advice? = none
 // A hint is forgotten as soon as it's spent, so there's nothing left that could come back.
 tested claim if @advice is some(advice) { advice.hint.is_pending(advice.given_for, game.rack) }
 
-// A deduction begins as a nudge, and shows its ways, or its other reason, only when asked.
-pub var shows_ways = false
+// A deduction begins as a nudge, and shows its reasoning only when asked.
+pub var shows_reasoning = false
 
 pub live hint: Hint? = @advice?.hint
 
 pub fn ask() {
   next = game.attempt.hint() else panic("an unfinished rack always has a hint")
-  @shows_ways = @hint == next
+  @shows_reasoning = @hint == next
   game.select(match next {
     :mistake(spot) => game.plan.line_through(spot, :row)
     :deduction(deduction) => deduction.line
@@ -27,8 +27,8 @@ pub fn ask() {
   bring_into_view()
 }
 
-pub fn show_ways() {
-  @shows_ways = true
+pub fn show_reasoning() {
+  @shows_reasoning = true
   bring_into_view()
 }
 

@@ -27,7 +27,7 @@ pub view Advice() {
       some(:mistake(spot)) => <Mistake spot={spot}/>
       some(:deduction(step)) => {
         <h2>"Look at {step.line.name()}"</h2>
-        if conductor.shows_ways { <Reasoning step={step}/> } else { <Nudge step={step}/> }
+        if conductor.shows_reasoning { <Reasoning step={step}/> } else { <Nudge step={step}/> }
       }
     }
   </section>
@@ -56,7 +56,7 @@ view Nudge(step: Deduction) {
       }
     }
   </p>
-  <Replies accept="Show me" on.accept={conductor.show_ways()}/>
+  <Replies accept="Show me" on.accept={conductor.show_reasoning()}/>
 }
 
 view Reasoning(step: Deduction) {

@@ -17,9 +17,8 @@ pub view Shelves() {
     aria-label="The rack"
     class.is-holding={game.held is not none}
     class.has-pencil={game.is_pencil_on}
-    on.pointerdown={carrying.begin_press()}
-    // The browser would take a finger's short drag for a tap as well.
-    on.touchend={if carrying.has_left { event.prevent_default() }}
+    on.pointerdown={carrying.allow_next_tap()}
+    on.touchend={carrying.stop_stray_tap(event)}
   >
     <svg viewBox="0 0 {game.plan.side * 100} {game.plan.side * 100}" aria-hidden="true">
       <RackPicture rack={game.rack} tipped={game.selected} tentative={game.tentative_spots}/>
