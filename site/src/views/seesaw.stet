@@ -4,7 +4,7 @@ import ../rules/balance { Space, total_weight }
 import ../rules/center
 import ../rules/fraction { Fraction }
 import ../rules/leverage { End }
-import ../rules/plan { Axis }
+import ../rules/plan { Axis, Line }
 import ../rules/verdict { Verdict }
 import ./cheese { Piece }
 import ./numbers { Mixed, Stacked }
@@ -12,11 +12,13 @@ import ./tram { VerdictIcon }
 
 const plank_length = 500.0
 
-pub view Seesaw() {
+fn selected_line() -> (Line, List<Space>, Fraction, Verdict) {
   line = game.selected
-  spaces = game.rack.along(line)
-  mark = game.plan.mark(line)
-  verdict = game.verdicts[line]
+  (line, game.rack.along(line), game.plan.mark(line), game.verdicts[line])
+}
+
+pub view Seesaw() {
+  (line, spaces, mark, verdict) = selected_line()
 
   <section class="paper seesaw axis-{line.axis.name}" aria-label="The seesaw">
     <header>
@@ -34,10 +36,7 @@ pub view Seesaw() {
 
 // The seesaw's answer in short, for a screen that can't show the seesaw together with the rack.
 pub view Readout() {
-  line = game.selected
-  spaces = game.rack.along(line)
-  mark = game.plan.mark(line)
-  verdict = game.verdicts[line]
+  (line, spaces, mark, verdict) = selected_line()
 
   <section class="paper readout axis-{line.axis.name}" aria-label="The selected line">
     <div>
