@@ -1,5 +1,5 @@
 import test_tabs { BrowserTab, css, wait }
-import ./player { choose_run, load, open_page, rack_of }
+import ./player { choose_run, figures, load, open_page, rack_of }
 
 with test_tabs
 
@@ -25,6 +25,19 @@ test "the finished load glides to the village, and the next run is offered" {
   expect tab.is_visible("10 kg of cheese came down without a wobble.")
   tab.click("Next: Morning Curd")
   expect tab.is_visible("5 wheels · 15 kg") and rack_of(tab) == ". . . / . . . / . . ."
+}
+
+test "the README's example goes as it says" {
+  set_time_limit(120s)
+  tab = open_page()
+  tab.set_frame_rate(4)
+  expect figures(tab, ".tag") == ["1 1/3", "2", "3", "1", "1 3/4", "3"]
+  load(tab, "2 1")
+  expect figures(tab, ".sum") == ["2 × 1/3 = 2/3", "1 × 2/3 = 2/3"]
+  expect tab.is_visible("Balanced, exactly on its mark.")
+  load(tab, ". . . / . 3 . / . . 4")
+  wait(9s)
+  expect tab.is_visible("Delivered!")
 }
 
 test "an undo or another run calls the ride off, before it starts or on the way" {
