@@ -155,7 +155,8 @@ The first three are from the brief.
 
 ## What's proved
 
-The proofs are about the rules, and not about the page that calls them.
+The proofs are about the rules, and not about the page that calls them. These are the main ones, and
+the claims in site/src/rules have the details.
 
 **The brief's three rules**
 
@@ -169,42 +170,29 @@ The proofs are about the rules, and not about the page that calls them.
 
 **Moves, notes and guesses**
 
-- A move sets the chosen space, and changes no other but the one that its wheel came from. That one
-  gets any wheel that was in the way, or is left open. A wheel that isn't listed changes nothing.
-- The rack always has its run's plan, and taking the crosses off for the ride moves no wheel.
-- Noting changes just one note, in an open space and of a listed weight, and rubbing out clears just
-  one space's. Neither changes the rack. A space's notes are visible exactly while it's open.
-- Beginning a guess, going back, keeping it and finding what's tentative do just what their rules say.
-- No move or hint changes a note. None ends a guess or changes what it remembers until the load is
-  finished, and a finished load has no open guess.
-- The same rack gets the same hint, whatever is noted or guessed. Verdicts, pulls and finishing are
-  worked out from the rack, which holds no notes or guesses.
+- A move sets the chosen space, and changes no other but the one that its wheel came from, which gets
+  any wheel that was in the way. The rack always has its run's plan.
+- Noting and rubbing out change just the notes that they should, and a space's notes are visible
+  exactly while it's open. No move or hint changes a note, and no note or guess changes a hint.
+- The rules on beginning and ending guesses, and on what's tentative, hold as they're given above.
 
 **The seesaw**
 
-- Its working has each wheel on its own side of the mark, with its exact distance, and each side's
-  exact total. The tilt is zero when the totals are equal. Otherwise it's toward the larger, by at
-  least three tenths of a full tilt.
-- The sentence on where a line balances now has the figures, the side and the words that its rules
-  give. No miss reads "0.00".
+- Each wheel's side and distance, and each side's total, are exact. The line is level when the totals
+  are equal, and otherwise tips toward the larger by at least three tenths of a full tilt.
+- The sentence on where it balances now has the figures, the side and the words that its rules give.
 
 **Runs and hints**
-
-A hint either points out a mistake or makes a *deduction* about one line. A *way* is one choice of
-wheels and crosses that finishes a line.
 
 - Every run can be solved, and one that the hints' reasoning can finish has exactly one solution. An
   extra run is put through that reasoning whenever it's made or read back, and isn't opened if it
   fails.
-- A deduction settles at least one open space, and agrees with every solution that fits the rack.
-- One that compares ways includes the solution's way, and what the line then weighs. It never rules
-  that way out, and each way that it lists balances.
-- On an unfinished rack with no mistake, a line with its mark on an end space and another space open
-  is hinted at first, rows before columns, and just those other spaces are crossed out. No hint says
-  that a mark is on an end space when it isn't.
 - In a run with one solution, a wheel or a cross is called a mistake only if the solution doesn't
-  have it. A rack with a mistake gets a hint that names one. Taking it out changes only its space.
-- A deduction is filled in exactly when the rack has no mistake. Then all of it is, nothing that the
+  have it. A rack with a mistake gets a hint that names one, and taking it out changes only its space.
+- Any other hint settles at least one open space, and agrees with every solution that fits the rack.
+  Marks on end spaces come first, rows before columns. Each way that a hint lists balances its line,
+  and the solution's way is listed, and never ruled out.
+- Such a hint is filled in exactly when the rack has no mistake. Then all of it is, nothing that the
   player put down moves, and nothing wrong is added.
 
 **The logbook**
